@@ -1,0 +1,16 @@
+# Notes
+
+## Open questions
+SPEC.md is a short brief. These are the readings that the game takes.
+- **What is "too thick"?** Each map gives the most layers that its paper takes. A fold is refused if any stack would have more.
+- **What kind of passage is a hole?** Two kinds. It removes what was printed on both sides of its cell, so it opens a wall, and she can go through it to the other side of the paper.
+- **What if she is on a flap when it's unfolded?** She is drawn on it, so she goes with it, and may end up underneath the paper. That doesn't count as covered: only paper against her own face does.
+- **Must every layer be marked where it bends?** No. One marked crease is enough, and all the layers that lie across it fold with it.
+
+## Rules that must always hold
+1. A fold puts every cell exactly where real paper would: the flap lands mirrored, other side up, on top and in reverse order, and nothing else moves.
+2. Unfolding puts every cell back as it was before that fold.
+3. A punch pierces every cell stacked where the traveler stands, and no other.
+4. The traveler is never covered, and no stack is ever thicker than the paper takes. A fold at an open crease is refused for those two reasons alone.
+5. She never climbs more than two layers at once, and never stands on water, forest, mountain or wall.
+6. The moon can be reached on every map, and only from a tall enough stack right below it.
