@@ -4,7 +4,7 @@
 SPEC.md is a short brief. These are the readings that the game takes.
 - **What is "too thick"?** Each map gives the most layers that its paper takes. A fold is refused if any stack would have more.
 - **What kind of passage is a hole?** Two kinds. It removes what was printed on both sides of its cell, so it opens a wall, and she can go through it to the other side of the paper.
-- **What if she is on a flap when it's unfolded?** She is drawn on it, so she goes with it, and may end up underneath the paper. That doesn't count as covered: only paper against her own face does.
+- **What if she is on a flap when it's unfolded?** She is drawn on it, so she goes with it. Whenever that or a hole would leave her face down, the whole paper is turned over, so she is always on top.
 - **Must every layer be marked where it bends?** No. One marked crease is enough, and all the layers that lie across it fold with it.
 
 ## Rules that must always hold
