@@ -1,0 +1,69 @@
+// What is printed on a sheet of paper: a country on each side, and the marked creases.
+import ./geometry { Line, Place }
+import ./layout { Layout, Side }
+
+pub table Terrain | symbol: u8 | is_walkable: Bool {
+  meadow          | '.'        | true
+  flowers         | ','        | true
+  bridge          | '='        | true
+  water           | '~'        | false
+  forest          | 'T'        | false
+  mountain        | '^'        | false
+  wall            | '#'        | false
+}
+
+pub data Print { front: Terrain, back: Terrain }
+
+pub type Sheet {
+  pub readonly width: Size,
+  pub readonly height: Size,
+  pub readonly prints: List<Print>,
+  // Each runs from edge to edge of the flat sheet.
+  pub readonly creases: List<Line>,
+} where width > 0 and prints.size == width * height
+
+pub type DrawingError = empty | uneven_rows | unknown_symbol | crease_outside
+
+// Each line of a drawing has a row of the front, a space, and that row of the back. The back is
+// drawn as it looks when the sheet is turned over like a page.
+pub fn Sheet.from_drawing(drawing: Str, take creases: List<Line>) -> Sheet {
+  rows = drawing.lines()
+  first = rows.first() else fail DrawingError.empty
+  width = first.find_or_end(' ')
+  if width == 0 { fail DrawingError.empty }
+
+  var prints = List<Print>()
+  for row in rows {
+    (front, some(back)) = row.cut(' ') else fail DrawingError.uneven_rows
+    if front.size != width or back.size != width { fail DrawingError.uneven_rows }
+    for x in 0..width {
+      prints.push(Print { front: terrain_for(front[x]), back: terrain_for(back[width - 1 - x]) })
+    }
+  }
+
+  far_corner = Place { x: width, y: rows.size }
+  if not creases.all(crease => 0 < crease.at < far_corner.along(crease.axis)) {
+    fail DrawingError.crease_outside
+  }
+
+  Sheet { width, height: rows.size, prints, creases }
+}
+
+fn terrain_for(symbol: u8) -> Terrain {
+  Terrain.all.first_where(terrain => terrain.symbol == symbol) else fail DrawingError.unknown_symbol
+}
+
+pub fn Sheet.terrain(self, cell: Size, side: Side) -> Terrain {
+  if side is :front { @prints[cell].front } else { @prints[cell].back }
+}
+
+// The line that earlier folds have carried a crease to, or none if the paper is bent there.
+pub fn Sheet.open_crease(self, crease: Size, layout: Layout) -> Line? {
+  Line { axis, at } = @creases[crease]
+
+  // Follow two cells that the crease runs between.
+  stride = if axis is :x { 1 } else { @width }
+  before = layout.poses[(at - 1) * stride].place.along(axis)
+  after = layout.poses[at * stride].place.along(axis)
+  if before == after { none } else { Line { axis, at: max(before, after) } }
+}
