@@ -4,6 +4,17 @@
 // A square the size of a cell. x grows to the east, and y to the south.
 pub data Place { x: Int, y: Int }
 
+pub table Direction | east_by: Int | south_by: Int {
+  north             | 0            | -1
+  south             | 0            | 1
+  east              | 1            | 0
+  west              | -1           | 0
+}
+
+pub fn Place.neighbor(self, direction: Direction) -> Place {
+  Place { x: @x + direction.east_by, y: @y + direction.south_by }
+}
+
 pub type Axis = x | y
 
 pub fn Place.along(self, axis: Axis) -> Int {

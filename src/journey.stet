@@ -1,0 +1,147 @@
+// The traveler on her sheet of paper, and the rules for all that she does to it.
+import ./geometry { Direction, Fold, Half, Place, Surface }
+import ./layout { Layout, Side, is_exposed, is_folded }
+import ./sheet { Sheet, Terrain }
+
+// How many layers she can go up in one step. She can jump down any number.
+pub const max_climb = 2
+
+pub type Refusal =
+  | edge
+  | blocked(Terrain)
+  | too_steep(layers: Int)
+  | no_such_crease
+  | already_folded
+  | would_cover
+  | too_thick(layers: Int)
+  | already_flat
+
+pub type Journey {
+  pub readonly sheet: Frozen<Sheet>,
+  pub readonly max_layers: Size,
+  pub readonly layout: Frozen<Layout>,
+  // The cell that she is drawn on.
+  pub readonly cell: Size,
+  // The surface that she is on. The paper is always turned so that this one faces the sky.
+  pub readonly surface: Surface,
+}
+  // She is never covered.
+  claim is_exposed(@layout.poses, @cell, @surface)
+
+pub fn Journey.new(take sheet: Sheet, start: Place, max_layers: Size) -> Journey {
+  flat = Layout.flat(sheet.width, sheet.height)
+  cell = flat.outermost(start, :top) else panic("she has to start on the sheet")
+  Journey { sheet: Frozen.of(sheet), max_layers, layout: Frozen.of(flat), cell, surface: :top }
+}
+
+pub fn Journey.place(self) -> Place { @layout.poses[@cell].place }
+
+// How many layers she stands on.
+pub fn Journey.height(self) -> Size { @layout.thickness(@place()) }
+
+// The side of a cell that faces the sky.
+pub fn Journey.side_showing(self, cell: Size) -> Side {
+  side = @layout.poses[cell].side_up
+  if @surface is :top { side } else { side.other() }
+}
+
+pub fn Journey.terrain_showing(self, cell: Size) -> Terrain {
+  @sheet.terrain(cell, @side_showing(cell))
+}
+
+// Converts a place in the layout to where it is on the desk, or back. The paper turns over like a
+// page, about the middle of the flat sheet.
+pub fn Journey.on_desk(self, place: Place) -> Place {
+  if @surface is :top { place } else { Place { x: @sheet.width - 1 - place.x, y: place.y } }
+}
+
+// Steps onto whatever cell lies uppermost next to her, however far away it is on the flat sheet.
+pub fn Journey.walk(edit self, direction: Direction) {
+  claim if fails { self == old self }
+  claim @layout == old @layout and @surface == old @surface
+  claim if succeeds {
+    @on_desk(@place()) == @on_desk((old self).place()).neighbor(direction)
+  }
+
+  claim if succeeds { @terrain_showing(@cell).is_walkable }
+  claim @height() <= (old self).height() + 2
+
+  ahead = @on_desk(@on_desk(@place()).neighbor(direction))
+  cell = @layout.outermost(ahead, @surface) else fail Refusal.edge
+  terrain = @terrain_showing(cell)
+  if not terrain.is_walkable { fail Refusal.blocked(terrain) }
+
+  climb = @layout.thickness(ahead) - @height()
+  if climb > max_climb { fail Refusal.too_steep(climb) }
+  @cell = cell
+}
+
+// The fold that she would make at a crease: she pulls the far part over toward herself.
+pub fn Journey.fold_at(self, crease: Size) -> Fold? {
+  if crease >= @sheet.creases.size { return none }
+  line = try @sheet.open_crease(crease, @layout)
+  flap: Half = if line.half_with(@place()) is :low { :high } else { :low }
+  Fold { line, flap, onto: @surface }
+}
+
+// Some paper lies straight across the fold's line from her.
+spec fn lands_on_her(journey: Journey, fold: Fold) -> Bool {
+  any pose in journey.layout.poses {
+    geometry.are_opposite(fold.line, pose.place, journey.place())
+  }
+}
+
+pub fn Journey.fold(edit self, crease: Size) {
+  claim if fails { self == old self }
+  claim match (old self).fold_at(crease) {
+    none => fails
+    some(fold) => succeeds
+      == (not lands_on_her(old self, fold) and (old @layout).folded(fold).thickest() <= @max_layers)
+  }
+
+  claim if succeeds {
+    (old self).fold_at(crease) is some(fold) and is_folded((old @layout).poses, fold, @layout.poses)
+  }
+
+  claim if succeeds {
+    every pose in @layout.poses { @layout.thickness(pose.place) <= @max_layers }
+  }
+
+  claim @cell == old @cell and @surface == old @surface and @place() == (old self).place()
+
+  if crease >= @sheet.creases.size { fail Refusal.no_such_crease }
+  fold = @fold_at(crease) else fail Refusal.already_folded
+  if @layout.outermost(fold.line.mirror(@place()), @surface) is not none {
+    fail Refusal.would_cover
+  }
+
+  folded = @layout.folded(fold)
+  thickest = folded.thickest()
+  if thickest > @max_layers { fail Refusal.too_thick(thickest) }
+  @layout = Frozen.of(folded)
+}
+
+// Opens the last fold. If she is on its flap she goes with it, and the paper is turned over.
+pub fn Journey.unfold(edit self) {
+  claim if fails { self == old self }
+  claim match (old @layout).origin {
+    none => fails
+    some(origin) => succeeds and @layout == origin.before
+  }
+
+  claim @cell == old @cell and @side_showing(@cell) == (old self).side_showing(@cell)
+
+  origin = @layout.origin else fail Refusal.already_flat
+  if origin.fold.lifts(origin.before.poses[@cell].place) { @surface = @surface.other() }
+  @layout = origin.before
+}
+
+// Any fold can be unfolded, and that leaves everything as it was.
+pub fn unfolding_undoes_folding(journey: Journey, crease: Size) -> Bool {
+  claim succeeds and result
+
+  var changed = copy journey
+  changed.fold(crease) catch _ { return true }
+  changed.unfold()
+  changed == journey
+}
