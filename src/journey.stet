@@ -15,11 +15,18 @@ pub type Refusal =
   | would_cover
   | too_thick(layers: Int)
   | already_flat
+  | no_punches_left
+  | already_pierced
+  | no_hole
+  | hole_is_closed
 
 pub type Journey {
   pub readonly sheet: Frozen<Sheet>,
   pub readonly max_layers: Size,
   pub readonly layout: Frozen<Layout>,
+  // For each cell, whether it has been pierced.
+  pub readonly holes: List<Bool>,
+  pub readonly punches_left: Size,
   // The cell that she is drawn on.
   pub readonly cell: Size,
   // The surface that she is on. The paper is always turned so that this one faces the sky.
@@ -27,11 +34,22 @@ pub type Journey {
 }
   // She is never covered.
   claim is_exposed(@layout.poses, @cell, @surface)
+  claim @holes.size == @layout.poses.size and @holes.size == @sheet.prints.size
+  claim @terrain_showing(@cell).is_walkable
 
-pub fn Journey.new(take sheet: Sheet, start: Place, max_layers: Size) -> Journey {
+pub fn Journey.new(take sheet: Sheet, start: Place, max_layers: Size, punches: Size) -> Journey {
   flat = Layout.flat(sheet.width, sheet.height)
   cell = flat.outermost(start, :top) else panic("she has to start on the sheet")
-  Journey { sheet: Frozen.of(sheet), max_layers, layout: Frozen.of(flat), cell, surface: :top }
+  if not sheet.terrain(cell, :front).is_walkable { panic("she has to start on open ground") }
+  Journey {
+    sheet: Frozen.of(sheet),
+    max_layers,
+    layout: Frozen.of(flat),
+    holes: List.filled(flat.poses.size, false),
+    punches_left: punches,
+    cell,
+    surface: :top,
+  }
 }
 
 pub fn Journey.place(self) -> Place { @layout.poses[@cell].place }
@@ -46,7 +64,7 @@ pub fn Journey.side_showing(self, cell: Size) -> Side {
 }
 
 pub fn Journey.terrain_showing(self, cell: Size) -> Terrain {
-  @sheet.terrain(cell, @side_showing(cell))
+  if @holes[cell] { :hole } else { @sheet.terrain(cell, @side_showing(cell)) }
 }
 
 // Converts a place in the layout to where it is on the desk, or back. The paper turns over like a
@@ -58,7 +76,7 @@ pub fn Journey.on_desk(self, place: Place) -> Place {
 // Steps onto whatever cell lies uppermost next to her, however far away it is on the flat sheet.
 pub fn Journey.walk(edit self, direction: Direction) {
   claim if fails { self == old self }
-  claim @layout == old @layout and @surface == old @surface
+  claim @layout == old @layout and @holes == old @holes and @surface == old @surface
   claim if succeeds {
     @on_desk(@place()) == @on_desk((old self).place()).neighbor(direction)
   }
@@ -108,6 +126,7 @@ pub fn Journey.fold(edit self, crease: Size) {
   }
 
   claim @cell == old @cell and @surface == old @surface and @place() == (old self).place()
+  claim @holes == old @holes
 
   if crease >= @sheet.creases.size { fail Refusal.no_such_crease }
   fold = @fold_at(crease) else fail Refusal.already_folded
@@ -130,6 +149,7 @@ pub fn Journey.unfold(edit self) {
   }
 
   claim @cell == old @cell and @side_showing(@cell) == (old self).side_showing(@cell)
+  claim @holes == old @holes
 
   origin = @layout.origin else fail Refusal.already_flat
   if origin.fold.lifts(origin.before.poses[@cell].place) { @surface = @surface.other() }
@@ -144,4 +164,42 @@ pub fn unfolding_undoes_folding(journey: Journey, crease: Size) -> Bool {
   changed.fold(crease) catch _ { return true }
   changed.unfold()
   changed == journey
+}
+
+// Pierces the whole stack that she stands on.
+pub fn Journey.punch(edit self) {
+  claim if fails { self == old self }
+  claim succeeds == (old @punches_left > 0 and not (old self).is_pierced_through(@place()))
+  claim if succeeds { @punches_left == old @punches_left - 1 }
+  claim if succeeds {
+    every cell, pose in @layout.poses {
+      @holes[cell] == ((old @holes)[cell] or pose.place == @layout.poses[@cell].place)
+    }
+  }
+
+  claim @layout == old @layout and @cell == old @cell and @surface == old @surface
+
+  here = @place()
+  if @is_pierced_through(here) { fail Refusal.already_pierced }
+  if @punches_left == 0 { fail Refusal.no_punches_left }
+  @punches_left -= 1
+  @holes = List.filled_by(@holes.size, cell => @holes[cell] or @layout.poses[cell].place == here)
+}
+
+// Every layer at this place has a hole.
+pub fn Journey.is_pierced_through(self, place: Place) -> Bool {
+  every cell, pose in @layout.poses { pose.place != place or @holes[cell] }
+}
+
+// Takes her through the hole that she stands at, and turns the paper over.
+pub fn Journey.go_through(edit self) {
+  claim if fails { self == old self }
+  claim succeeds == @is_pierced_through(@place())
+  claim if succeeds { @surface != old @surface }
+  claim @layout == old @layout and @holes == old @holes and @place() == (old self).place()
+
+  if not @holes[@cell] { fail Refusal.no_hole }
+  if not @is_pierced_through(@place()) { fail Refusal.hole_is_closed }
+  @cell = @layout.outermost(@place(), @surface.other()) else panic("she stands on paper")
+  @surface = @surface.other()
 }

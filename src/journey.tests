@@ -3,7 +3,7 @@ import ./geometry { Line }
 // A journey on a strip of paper that is one cell high.
 fn on_strip(drawing: Str, creases: [Int], start: Int = 0, max_layers: Size = 8) -> Journey {
   strip = Sheet.from_drawing(drawing, creases.map(at => Line { axis: :x, at }))
-  Journey.new(strip, Place { x: start, y: 0 }, max_layers)
+  Journey.new(strip, Place { x: start, y: 0 }, max_layers, punches: 1)
 }
 
 test "she keeps to the paper, and to open ground" {
@@ -68,4 +68,42 @@ test "she folds only at a marked crease that is open" {
   expect journey.fold(1) fails :no_such_crease
   journey.fold(0)
   expect journey.fold(0) fails :already_folded
+}
+
+test "one punch through a fold opens two walls" {
+  var journey = on_strip(".#..# .~~~~", [3])
+  journey.fold(0)
+  journey.walk(:east)
+  journey.punch()
+  expect journey.holes == [false, true, false, false, true]
+  expect journey.punch() fails :already_pierced
+
+  journey.walk(:west)
+  expect journey.punch() fails :no_punches_left
+  journey.unfold()
+  for _ in 0..4 { journey.walk(:east) }
+  expect journey.cell == 4
+}
+
+test "a hole leads to the back, and to the front again" {
+  var journey = on_strip(".. .~", [])
+  expect journey.go_through() fails :no_hole
+  journey.punch()
+  journey.go_through()
+  journey.walk(:west)
+  expect journey.cell == 1 and journey.side_showing(1) == :back
+
+  journey.walk(:east)
+  journey.go_through()
+  expect journey.cell == 0 and journey.side_showing(0) == :front
+}
+
+test "a hole that lies on whole paper leads nowhere" {
+  var journey = on_strip("... ...", [2], start: 2)
+  journey.punch()
+  journey.walk(:west)
+  journey.walk(:west)
+  journey.fold(0)
+  journey.walk(:east)
+  expect journey.go_through() fails :hole_is_closed
 }

@@ -2,14 +2,15 @@
 import ./geometry { Line, Place }
 import ./layout { Layout, Side }
 
-pub table Terrain | symbol: u8 | is_walkable: Bool {
-  meadow          | '.'        | true
-  flowers         | ','        | true
-  bridge          | '='        | true
-  water           | '~'        | false
-  forest          | 'T'        | false
-  mountain        | '^'        | false
-  wall            | '#'        | false
+pub table Terrain | symbol: u8? | is_walkable: Bool {
+  meadow          | '.'         | true
+  flowers         | ','         | true
+  bridge          | '='         | true
+  water           | '~'         | false
+  forest          | 'T'         | false
+  mountain        | '^'         | false
+  wall            | '#'         | false
+  hole            | none        | true  // Only a punch makes one.
 }
 
 pub data Print { front: Terrain, back: Terrain }
