@@ -6,6 +6,8 @@ import ./sheet { Sheet, Terrain }
 // How many layers she can go up in one step. She can jump down any number.
 pub const max_climb = 2
 
+pub type Move = walk(Direction) | fold(crease: Size) | unfold | punch | go_through
+
 pub type Refusal =
   | edge
   | blocked(Terrain)
@@ -71,6 +73,18 @@ pub fn Journey.terrain_showing(self, cell: Size) -> Terrain {
 // page, about the middle of the flat sheet.
 pub fn Journey.on_desk(self, place: Place) -> Place {
   if @surface is :top { place } else { Place { x: @sheet.width - 1 - place.x, y: place.y } }
+}
+
+pub fn Journey.make(edit self, move: Move) {
+  claim if fails { self == old self }
+
+  match move {
+    :walk(direction) => @walk(direction)
+    :fold(crease) => @fold(crease)
+    :unfold => @unfold()
+    :punch => @punch()
+    :go_through => @go_through()
+  }
 }
 
 // Steps onto whatever cell lies uppermost next to her, however far away it is on the flat sheet.
