@@ -1,0 +1,43 @@
+// One map of the game: its paper, where the traveler starts, and where the moon hangs.
+import ./geometry { Line, Place }
+import ./journey { Journey, Move }
+import ./sheet { Sheet }
+
+// The moon hangs over a place on the desk, and stays there whatever is done to the paper.
+pub data Moon { place: Place, height: Size }
+
+pub fn Moon.is_reached_by(self, traveler: Journey) -> Bool {
+  traveler.on_desk(traveler.place()) == @place and traveler.height() >= @height
+}
+
+pub data Level {
+  title: Text,
+  hint: Text,
+  drawing: Text,
+  creases: List<Line>,
+  start: Place,
+  moon: Moon,
+  max_layers: Size,
+  punches: Size = 0,
+  // One way to the moon, with a letter or a crease's number for each move.
+  route: Text,
+}
+
+pub fn Level.begin(self) -> Journey {
+  paper = Sheet.from_drawing(@drawing, @creases) catch e { panic("{@title} is misdrawn: {e}") }
+  Journey.new(paper, @start, @max_layers, @punches)
+}
+
+pub fn Level.solution(self) -> List<Move> {
+  @route.bytes.map(letter => match letter {
+    'n' => Move.walk(:north)
+    's' => :walk(:south)
+    'e' => :walk(:east)
+    'w' => :walk(:west)
+    '1'..='9' => :fold(letter - '1')
+    'u' => :unfold
+    'p' => :punch
+    't' => :go_through
+    else => panic("{@title} has an unknown move in its route")
+  })
+}
