@@ -60,20 +60,16 @@ pub fn Journey.place(self) -> Place { @layout.poses[@cell].place }
 pub fn Journey.height(self) -> Size { @layout.thickness(@place()) }
 
 // The side of a cell that faces the sky.
-pub fn Journey.side_showing(self, cell: Size) -> Side {
-  side = @layout.poses[cell].side_up
-  if @surface is :top { side } else { side.other() }
+pub fn Journey.side_showing(self, cell: Size) -> Side { @layout.poses[cell].side_facing(@surface) }
+
+pub fn Journey.terrain_showing(self, cell: Size) -> Terrain { @terrain(cell, @side_showing(cell)) }
+
+pub fn Journey.terrain(self, cell: Size, side: Side) -> Terrain {
+  if @holes[cell] { :hole } else { @sheet.terrain(cell, side) }
 }
 
-pub fn Journey.terrain_showing(self, cell: Size) -> Terrain {
-  if @holes[cell] { :hole } else { @sheet.terrain(cell, @side_showing(cell)) }
-}
-
-// Converts a place in the layout to where it is on the desk, or back. The paper turns over like a
-// page, about the middle of the flat sheet.
-pub fn Journey.on_desk(self, place: Place) -> Place {
-  if @surface is :top { place } else { Place { x: @sheet.width - 1 - place.x, y: place.y } }
-}
+// Converts a place in the layout to where it is on the desk, or back.
+pub fn Journey.on_desk(self, place: Place) -> Place { @sheet.turned_place(place, @surface) }
 
 pub fn Journey.make(edit self, move: Move) {
   claim if fails { self == old self }

@@ -14,6 +14,10 @@ pub fn Side.other(self) -> Side {
 // Of two cells in one place, the one with the greater `level` is above. Levels may skip numbers.
 pub data Pose { place: Place, side_up: Side, level: Int }
 
+pub fn Pose.side_facing(self, surface: Surface) -> Side {
+  if surface is :top { @side_up } else { @side_up.other() }
+}
+
 // The last fold that was made, and what it was made from.
 pub data Origin { fold: Fold, before: Frozen<Layout> }
 

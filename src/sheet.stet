@@ -1,5 +1,5 @@
 // What is printed on a sheet of paper: a country on each side, and the marked creases.
-import ./geometry { Line, Place }
+import ./geometry { Line, Place, Surface }
 import ./layout { Layout, Side }
 
 pub table Terrain | symbol: u8? | is_walkable: Bool {
@@ -67,4 +67,14 @@ pub fn Sheet.open_crease(self, crease: Size, layout: Layout) -> Line? {
   before = layout.poses[(at - 1) * stride].place.along(axis)
   after = layout.poses[at * stride].place.along(axis)
   if before == after { none } else { Line { axis, at: max(before, after) } }
+}
+
+// Where a place comes to lie when that surface is turned up. The paper turns over like a page,
+// about the middle of the flat sheet.
+pub fn Sheet.turned_place(self, place: Place, up: Surface) -> Place {
+  if up is :top { place } else { Place { x: @width - 1 - place.x, y: place.y } }
+}
+
+pub fn Sheet.turned_line(self, line: Line, up: Surface) -> Line {
+  if up is :top or line.axis is :y { line } else { Line { axis: :x, at: @width - line.at } }
 }

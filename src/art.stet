@@ -1,0 +1,43 @@
+// The game's colors and little drawings.
+import extra/tui { Style }
+import ./layout { Side }
+import ./picture { Percent, Rgb, rgb }
+import ./sheet { Terrain }
+
+pub const night = rgb(0x14162b)
+pub const moonlight = rgb(0xffe27a)
+pub const chalk = rgb(0xe6e2d6)
+pub const faint = rgb(0x8489ad)
+pub const warning = rgb(0xff9a8a)
+pub const pencil = rgb(0x4a4038)
+pub const cloak = rgb(0xc4122f)
+pub const crease = rgb(0xd9600f)
+
+// The style of writing on the background.
+pub fn writing(ink: Rgb, is_bold: Bool = false) -> Style {
+  Style { color: ink.color(), background: night.color(), bold: is_bold }
+}
+
+pub fn paper(side: Side) -> Rgb {
+  if side is :front { rgb(0xe8d9ae) } else { rgb(0xcdbdea) }
+}
+
+// The size of one cell on the screen.
+pub const cell_columns = 4
+pub const cell_rows = 2
+
+pub const traveler: [Str; 2] = [" o ", `/A\`]
+
+// `wash` is how much of the ink's color soaks into the paper around the drawing.
+pub data Stamp { rows: [Str; 2], ink: Rgb, wash: Percent }
+
+pub table stamp(terrain: Terrain) -> Stamp {
+  :meadow   => Stamp { rows: ["    ", " .  "], ink: rgb(0x8a8a55), wash: 0 }
+  :flowers  => Stamp { rows: ["  * ", " *' "], ink: rgb(0xc76a98), wash: 0 }
+  :bridge   => Stamp { rows: ["╤╤╤╤", "╧╧╧╧"], ink: rgb(0x7a4a1e), wash: 12 }
+  :water    => Stamp { rows: [" ~  ", "  ~ "], ink: rgb(0x1f6fb5), wash: 55 }
+  :forest   => Stamp { rows: ["▗▟▙▖", "▀▜▛▀"], ink: rgb(0x2c6e3f), wash: 25 }
+  :mountain => Stamp { rows: [` /\ `, `/  \`], ink: rgb(0x3e3a44), wash: 40 }
+  :wall     => Stamp { rows: ["┴┬┴┬", "┬┴┬┴"], ink: rgb(0x7d2f1c), wash: 50 }
+  :hole     => Stamp { rows: ["▗██▖", "▝██▘"], ink: night, wash: 0 }
+}

@@ -1,0 +1,130 @@
+// Draws the paper as it lies on the desk, seen from above.
+import extra/tui { Frame, Style }
+import ./art { cell_columns, cell_rows }
+import ./geometry { Line, Place, Surface }
+import ./journey { Journey }
+import ./level { Moon }
+import ./picture { Glyph, Picture, rgb }
+
+// The paper with one of its surfaces up. The traveler is in it if she is on that surface.
+pub fn paper_picture(traveler: Journey, surface: Surface) -> Picture {
+  sheet = traveler.sheet
+  var paper = Picture.new(sheet.width * cell_columns, sheet.height * cell_rows)
+  for y in 0..sheet.height {
+    for x in 0..sheet.width { draw_stack(edit paper, traveler, surface, Place { x, y }) }
+  }
+
+  for (_, line) in open_creases(traveler, surface) { draw_crease(edit paper, line) }
+  if surface == traveler.surface { draw_traveler(edit paper, traveler) }
+  paper
+}
+
+fn draw_stack(edit paper: Picture, traveler: Journey, surface: Surface, on_desk: Place) {
+  layout = traveler.layout
+  place = traveler.sheet.turned_place(on_desk, surface)
+  cell = layout.outermost(place, surface) else return
+  side = layout.poses[cell].side_facing(surface)
+  layers = layout.thickness(place)
+
+  // Higher paper catches more of the moonlight, and casts a shadow to the east.
+  stamp = art.stamp(traveler.terrain(cell, side))
+  ground =
+    art.paper(side).toward(stamp.ink, stamp.wash).toward(rgb(0xffffff), 60 - 120 / (layers + 1))
+  is_in_shadow =
+    layout.thickness(traveler.sheet.turned_place(on_desk.neighbor(:west), surface)) > layers
+  is_closed_hole = traveler.holes[cell] and not traveler.is_pierced_through(place)
+  ink = if is_closed_hole { ground.toward(art.pencil, 40) } else { stamp.ink }
+
+  (left, top) = corner(on_desk)
+  for row, line in stamp.rows {
+    for column, char in line.char_list() {
+      var glyph = Glyph { char, ink, paper: ground }
+      if layers > 1 and (column, row) == (cell_columns - 1, cell_rows - 1) {
+        glyph = Glyph { char: layer_mark(layers), ink: art.pencil, paper: ground }
+      }
+
+      paper.set(
+        left + column,
+        top + row,
+        glyph.shaded(if is_in_shadow and column == 0 { 30 } else { 0 }),
+      )
+    }
+  }
+}
+
+fn layer_mark(layers: Size) -> Char {
+  if layers <= 9 { Char('0' + u8(layers)) } else { '+' }
+}
+
+fn corner(place: Place) -> (Int, Int) { (place.x * cell_columns, place.y * cell_rows) }
+
+// The key that folds each open crease, and where that crease lies on the desk.
+fn open_creases(traveler: Journey, surface: Surface) -> List<(Int, Line)> {
+  var open = List<(Int, Line)>()
+  for crease in 0..traveler.sheet.creases.size {
+    line = traveler.sheet.open_crease(crease, traveler.layout) else continue
+    open.push((crease + 1, traveler.sheet.turned_line(line, surface)))
+  }
+
+  open
+}
+
+// A crease has no characters of its own, so it runs along the very edge of its neighbors'.
+fn draw_crease(edit paper: Picture, line: Line) {
+  match line.axis {
+    :x => for row in 0..paper.rows {
+      column = line.at * cell_columns
+      glyph = paper.get(column, row) else continue
+      paper.set(column, row, Glyph { ..glyph, char: '▏', ink: art.crease })
+    }
+    :y => for column in 0..paper.columns {
+      row = line.at * cell_rows - 1
+      glyph = paper.get(column, row) else continue
+      ink = if glyph.char is ' ' | '.' | '~' { art.crease } else { glyph.ink }
+      char = if glyph.char == ' ' { '_' } else { glyph.char }
+      paper.set(column, row, Glyph { ..glyph, char, ink, is_underlined: true })
+    }
+  }
+}
+
+fn draw_traveler(edit paper: Picture, traveler: Journey) {
+  (left, top) = corner(traveler.on_desk(traveler.place()))
+  ground = if traveler.holes[traveler.cell] { art.night } else { art.cloak }
+  for row, line in art.traveler {
+    for column, char in line.char_list() {
+      paper.set(left + column, top + row, Glyph {
+        char,
+        ink: art.chalk,
+        paper: ground,
+        is_bold: true,
+      })
+    }
+  }
+}
+
+// Draws the paper in the middle of the frame, with its creases' keys around it and the moon above.
+pub fn draw(edit frame: Frame, traveler: Journey, moon: Moon) {
+  paper = paper_picture(traveler, traveler.surface)
+  origin = ((frame.columns - paper.columns) / 2, (frame.rows - paper.rows) / 2)
+  paper.paint(edit frame, origin.0, origin.1)
+  label_creases(edit frame, origin, traveler)
+  if traveler.on_desk(traveler.place()) != moon.place { mark_moon(edit frame, origin, moon) }
+}
+
+fn label_creases(edit frame: Frame, origin: (Int, Int), traveler: Journey) {
+  (left, top) = origin
+  style = art.writing(art.crease, is_bold: true)
+  for (key, line) in open_creases(traveler, traveler.surface) {
+    match line.axis {
+      :x => frame.put(left + line.at * cell_columns - 1, top - 1, "{key}▏", style)
+      :y => frame.put(left - 2, top + line.at * cell_rows - 1, "{key}_", style)
+    }
+  }
+}
+
+// The mark takes only the upper half of its cell, so that the ground below still shows.
+fn mark_moon(edit frame: Frame, origin: (Int, Int), moon: Moon) {
+  (column, row) = corner(moon.place)
+  style = Style { color: art.night.color(), background: art.moonlight.color(), bold: true }
+  frame.put(origin.0 + column, origin.1 + row, "(☾{moon.height})", style)
+}
