@@ -6,6 +6,7 @@ import ./art { writing }
 import ./atlas { levels }
 import ./board
 import ./journey { Refusal }
+import ./panel
 
 // The game takes this much room, in the middle of the terminal.
 const columns = 80
@@ -63,9 +64,11 @@ fn draw_screen(edit screen: Frame, state: App) {
     return
   }
 
-  var frame = blank((columns, rows)), desk = blank((52, 18))
+  var frame = blank((columns, rows)), desk = blank((52, 18)), strip = blank((panel.columns, 18))
   board.draw(edit desk, state.traveler, state.level().moon)
+  panel.draw(edit strip, state.traveler, state.level().moon)
   frame.put_frame(0, 1, desk)
+  frame.put_frame(53, 1, strip)
   draw_title(edit frame, state)
   draw_words(edit frame, state)
   draw_keys(edit frame)
