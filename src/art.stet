@@ -19,7 +19,7 @@ pub fn writing(ink: Rgb, is_bold: Bool = false) -> Style {
 }
 
 pub fn paper(side: Side) -> Rgb {
-  if side is :front { rgb(0xe8d9ae) } else { rgb(0xcdbdea) }
+  if side is :front { rgb(0xe8d9ae) } else { rgb(0xbfaee3) }
 }
 
 // The size of one cell on the screen.
@@ -32,7 +32,7 @@ pub const traveler: [Str; 2] = [" o ", `/A\`]
 pub data Stamp { rows: [Str; 2], ink: Rgb, wash: Percent }
 
 pub table stamp(terrain: Terrain) -> Stamp {
-  :meadow   => Stamp { rows: ["    ", " .  "], ink: rgb(0x8a8a55), wash: 0 }
+  :meadow   => Stamp { rows: ["    ", " .  "], ink: rgb(0xa39a80), wash: 0 }
   :flowers  => Stamp { rows: ["  * ", " *' "], ink: rgb(0xc76a98), wash: 0 }
   :bridge   => Stamp { rows: ["╤╤╤╤", "╧╧╧╧"], ink: rgb(0x7a4a1e), wash: 12 }
   :water    => Stamp { rows: [" ~  ", "  ~ "], ink: rgb(0x1f6fb5), wash: 55 }

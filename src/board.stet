@@ -1,7 +1,7 @@
 // Draws the paper as it lies on the desk, seen from above.
 import extra/tui { Frame, Style }
 import ./art { cell_columns, cell_rows }
-import ./geometry { Line, Place, Surface }
+import ./geometry { Direction, Line, Place, Surface }
 import ./journey { Journey }
 import ./level { Moon }
 import ./picture { Glyph, Picture, rgb }
@@ -26,12 +26,10 @@ fn draw_stack(edit paper: Picture, traveler: Journey, surface: Surface, on_desk:
   side = layout.poses[cell].side_facing(surface)
   layers = layout.thickness(place)
 
-  // Higher paper catches more of the moonlight, and casts a shadow to the east.
+  // Higher paper catches more of the moonlight.
   stamp = art.stamp(traveler.terrain(cell, side))
-  ground =
-    art.paper(side).toward(stamp.ink, stamp.wash).toward(rgb(0xffffff), 60 - 120 / (layers + 1))
-  is_in_shadow =
-    layout.thickness(traveler.sheet.turned_place(on_desk.neighbor(:west), surface)) > layers
+  var ground = art.paper(side).toward(stamp.ink, stamp.wash)
+  for _ in 1..layers { ground = ground.toward(rgb(0xffffff), 14) }
   is_closed_hole = traveler.holes[cell] and not traveler.is_pierced_through(place)
   ink = if is_closed_hole { ground.toward(art.pencil, 40) } else { stamp.ink }
 
@@ -40,16 +38,22 @@ fn draw_stack(edit paper: Picture, traveler: Journey, surface: Surface, on_desk:
     for column, char in line.char_list() {
       var glyph = Glyph { char, ink, paper: ground }
       if layers > 1 and (column, row) == (cell_columns - 1, cell_rows - 1) {
-        glyph = Glyph { char: layer_mark(layers), ink: art.pencil, paper: ground }
+        glyph = Glyph { ..glyph, char: layer_mark(layers), ink: ground.toward(art.pencil, 75) }
       }
 
-      paper.set(
-        left + column,
-        top + row,
-        glyph.shaded(if is_in_shadow and column == 0 { 30 } else { 0 }),
-      )
+      if shadow_from(column) is some(direction) {
+        beside = traveler.sheet.turned_place(on_desk.neighbor(direction), surface)
+        if layout.thickness(beside) > layers { glyph = glyph.shaded(20) }
+      }
+
+      paper.set(left + column, top + row, glyph)
     }
   }
+}
+
+// The neighbor that shades this column of a cell, if it's the taller one.
+fn shadow_from(column: Int) -> Direction? {
+  if column == 0 { :west } else if column == cell_columns - 1 { :east } else { none }
 }
 
 fn layer_mark(layers: Size) -> Char {
