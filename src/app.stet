@@ -2,6 +2,8 @@
 import ./atlas { levels }
 import ./journey { Journey, Move, Refusal }
 import ./level { Level }
+import ./motion
+import ./picture { Picture }
 
 pub type App {
   pub readonly level_number: Size,
@@ -10,6 +12,8 @@ pub type App {
   pub readonly refusal: Refusal? = none,
   // The maps whose moon she has reached.
   pub readonly finished: Set<Size> = Set(),
+  // What's left to show of the paper's last motion. The move itself has already been made.
+  pub readonly frames: List<Picture> = [],
   earlier: List<Journey> = [],
 }
 
@@ -23,18 +27,29 @@ pub fn App.play(edit self, move: Move) {
   if @is_at_moon() { return }
 
   before = copy @traveler
-  @refusal = none
+  @settle()
   @traveler.make(move) catch reason {
     @refusal = reason
     return
   }
 
+  @frames = motion.of_move(before, move, @traveler)
   @earlier.push(before)
   if @is_at_moon() { @finished.add(@level_number) }
 }
 
-pub fn App.undo(edit self) {
+// Clears away what the last key left on the screen, so that no key has to wait for it.
+fn App.settle(edit self) {
   @refusal = none
+  @frames.clear()
+}
+
+pub fn App.next_frame(edit self) {
+  if not @frames.is_empty() { @frames.remove(0) }
+}
+
+pub fn App.undo(edit self) {
+  @settle()
   if @earlier.pop() is some(before) { @traveler = before }
 }
 

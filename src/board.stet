@@ -109,10 +109,22 @@ fn draw_traveler(edit paper: Picture, traveler: Journey) {
 // Draws the paper in the middle of the frame, with its creases' keys around it and the moon above.
 pub fn draw(edit frame: Frame, traveler: Journey, moon: Moon) {
   paper = paper_picture(traveler, traveler.surface)
-  origin = ((frame.columns - paper.columns) / 2, (frame.rows - paper.rows) / 2)
-  paper.paint(edit frame, origin.0, origin.1)
+  origin = paint_centered(edit frame, paper)
   label_creases(edit frame, origin, traveler)
   if traveler.on_desk(traveler.place()) != moon.place { mark_moon(edit frame, origin, moon) }
+}
+
+// Draws one picture of the paper in motion.
+pub fn draw_moving(edit frame: Frame, paper: Picture, moon: Moon) {
+  origin = paint_centered(edit frame, paper)
+  mark_moon(edit frame, origin, moon)
+}
+
+// Returns the column and row of the paper's corner.
+fn paint_centered(edit frame: Frame, paper: Picture) -> (Int, Int) {
+  origin = ((frame.columns - paper.columns) / 2, (frame.rows - paper.rows) / 2)
+  paper.paint(edit frame, origin.0, origin.1)
+  origin
 }
 
 fn label_creases(edit frame: Frame, origin: (Int, Int), traveler: Journey) {

@@ -6,6 +6,7 @@ import ./art { writing }
 import ./atlas { levels }
 import ./board
 import ./journey { Refusal }
+import ./motion
 import ./panel
 
 // The game takes this much room, in the middle of the terminal.
@@ -20,6 +21,7 @@ pub fn show(edit state: App) {
     true
   })
 
+  if not state.frames.is_empty() and ui.every("motion", motion.frame_time) { state.next_frame() }
   ui.canvas((edit frame) => draw_screen(edit frame, state))
 }
 
@@ -65,7 +67,11 @@ fn draw_screen(edit screen: Frame, state: App) {
   }
 
   var frame = blank((columns, rows)), desk = blank((52, 18)), strip = blank((panel.columns, 18))
-  board.draw(edit desk, state.traveler, state.level().moon)
+  match state.frames.first() {
+    some(paper) => board.draw_moving(edit desk, paper, state.level().moon)
+    none => board.draw(edit desk, state.traveler, state.level().moon)
+  }
+
   panel.draw(edit strip, state.traveler, state.level().moon)
   frame.put_frame(0, 1, desk)
   frame.put_frame(53, 1, strip)

@@ -13,6 +13,16 @@ fn Player.press(edit self, keys: Str) -> Text {
   @session.render((edit provider) => with ui.View = edit provider { show(edit @state) }).text()
 }
 
+// Lets time pass, and returns the text on the screen.
+fn Player.wait(edit self, time: Duration) -> Text {
+  for _ in 0..time.ms() / motion.frame_time.ms() {
+    @session.advance(motion.frame_time)
+    _ = @press("")
+  }
+
+  @press("")
+}
+
 fn screen_after(keys: Str) -> Text {
   var player = Player.new()
   player.press(keys)
@@ -77,4 +87,12 @@ test "any keys can be typed at any size" (choices: List<u8>, width: u8, height: 
   var player = Player.new((width, height))
   _ = player.press(choices.map(choice => "{Char(keys[choice % keys.size])}").join(""))
   expect player.state.traveler.layout.thickest() <= player.state.level().max_layers
+}
+
+test "a fold comes to rest by itself, or at once at the next key" {
+  var player = Player.new()
+  moving = player.press("1")
+  at_rest = player.wait(1s)
+  expect at_rest != moving and at_rest == screen_after("1ad")
+  expect player.session.next_timeout() is none
 }
