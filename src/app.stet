@@ -1,5 +1,6 @@
 // The state of a sitting: which map is on the desk, and what has been done to it.
 import ./atlas { levels }
+import ./geometry { Surface }
 import ./journey { Journey, Move, Refusal }
 import ./level { Level }
 import ./motion
@@ -14,6 +15,8 @@ pub type App {
   pub readonly finished: Set<Size> = Set(),
   // What's left to show of the paper's last motion. The move itself has already been made.
   pub readonly frames: List<Picture> = [],
+  // The player is looking at the surface that she isn't on.
+  pub readonly is_peeking: Bool = false,
   earlier: List<Journey> = [],
 }
 
@@ -24,6 +27,7 @@ pub fn App.level(self) -> read Level { levels[@level_number] }
 pub fn App.is_at_moon(self) -> Bool { @level().moon.is_reached_by(@traveler) }
 
 pub fn App.play(edit self, move: Move) {
+  if @is_peeking { return @peek() }
   if @is_at_moon() { return }
 
   before = copy @traveler
@@ -42,6 +46,18 @@ pub fn App.play(edit self, move: Move) {
 fn App.settle(edit self) {
   @refusal = none
   @frames.clear()
+  @is_peeking = false
+}
+
+pub fn App.surface_shown(self) -> Surface {
+  if @is_peeking { @traveler.surface.other() } else { @traveler.surface }
+}
+
+// Turns the paper over for a look, or back again.
+pub fn App.peek(edit self) {
+  @refusal = none
+  @frames = motion.turning_over(@traveler, @surface_shown())
+  @is_peeking = not @is_peeking
 }
 
 pub fn App.next_frame(edit self) {

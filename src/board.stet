@@ -107,11 +107,12 @@ fn draw_traveler(edit paper: Picture, traveler: Journey) {
 }
 
 // Draws the paper in the middle of the frame, with its creases' keys around it and the moon above.
-pub fn draw(edit frame: Frame, traveler: Journey, moon: Moon) {
-  paper = paper_picture(traveler, traveler.surface)
+pub fn draw(edit frame: Frame, traveler: Journey, surface: Surface, moon: Moon) {
+  paper = paper_picture(traveler, surface)
   origin = paint_centered(edit frame, paper)
-  label_creases(edit frame, origin, traveler)
-  if traveler.on_desk(traveler.place()) != moon.place { mark_moon(edit frame, origin, moon) }
+  label_creases(edit frame, origin, traveler, surface)
+  would_hide_her = surface == traveler.surface and traveler.on_desk(traveler.place()) == moon.place
+  if not would_hide_her { mark_moon(edit frame, origin, moon) }
 }
 
 // Draws one picture of the paper in motion.
@@ -127,10 +128,10 @@ fn paint_centered(edit frame: Frame, paper: Picture) -> (Int, Int) {
   origin
 }
 
-fn label_creases(edit frame: Frame, origin: (Int, Int), traveler: Journey) {
+fn label_creases(edit frame: Frame, origin: (Int, Int), traveler: Journey, surface: Surface) {
   (left, top) = origin
   style = art.writing(art.crease, is_bold: true)
-  for (key, line) in open_creases(traveler, traveler.surface) {
+  for (key, line) in open_creases(traveler, surface) {
     match line.axis {
       :x => frame.put(left + line.at * cell_columns - 1, top - 1, "{key}▏", style)
       :y => frame.put(left - 2, top + line.at * cell_rows - 1, "{key}_", style)

@@ -14,7 +14,7 @@ const pond = Level {
 
 fn drawn(traveler: Journey) -> List<Text> {
   var frame = Frame.new((16, 6))
-  draw(edit frame, traveler, pond.moon)
+  draw(edit frame, traveler, traveler.surface, pond.moon)
   frame.text().trim_end().lines().map(line => "{line.trim_end()}")
 }
 

@@ -35,6 +35,7 @@ fn press(edit state: App, key: Key) {
     :char('u') => state.play(:unfold)
     :char('p') => state.play(:punch)
     :char(' ') => state.play(:go_through)
+    :tab => state.peek()
     :char('z') | :backspace => state.undo()
     :char('r') => state.restart()
     :char('n') => state.next_level()
@@ -45,7 +46,7 @@ fn press(edit state: App, key: Key) {
 }
 
 const key_help: [Str; 2] = [
-  "arrows:walk,1-4:fold,u:unfold,p:punch,Space:go through",
+  "arrows:walk,1-4:fold,u:unfold,p:punch,Space:go through,Tab:other side",
   "z:undo,r:restart,n:next map,b:back,q:quit",
 ]
 
@@ -69,7 +70,7 @@ fn draw_screen(edit screen: Frame, state: App) {
   var frame = blank((columns, rows)), desk = blank((52, 18)), strip = blank((panel.columns, 18))
   match state.frames.first() {
     some(paper) => board.draw_moving(edit desk, paper, state.level().moon)
-    none => board.draw(edit desk, state.traveler, state.level().moon)
+    none => board.draw(edit desk, state.traveler, state.surface_shown(), state.level().moon)
   }
 
   panel.draw(edit strip, state.traveler, state.level().moon)
@@ -105,7 +106,9 @@ fn draw_words(edit frame: Frame, state: App) {
     return
   }
 
-  if state.refusal is some(reason) {
+  if state.is_peeking {
+    frame.put(2, 19, "This is the other side. Press Tab to turn back.", writing(art.moonlight))
+  } else if state.refusal is some(reason) {
     frame.put(2, 19, explain(reason), writing(art.warning, true))
   }
 

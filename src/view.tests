@@ -83,7 +83,7 @@ test "a small terminal is asked to grow" {
 }
 
 test "any keys can be typed at any size" (choices: List<u8>, width: u8, height: u8) {
-  keys = "wasd1234up zrnb\r"
+  keys = "wasd1234up zrnb\r\t"
   var player = Player.new((width, height))
   _ = player.press(choices.map(choice => "{Char(keys[choice % keys.size])}").join(""))
   expect player.state.traveler.layout.thickest() <= player.state.level().max_layers
@@ -95,4 +95,16 @@ test "a fold comes to rest by itself, or at once at the next key" {
   at_rest = player.wait(1s)
   expect at_rest != moving and at_rest == screen_after("1ad")
   expect player.session.next_timeout() is none
+}
+
+test "Tab shows the other side, and a move then only turns it back" {
+  var player = Player.new()
+  front = player.press("")
+  _ = player.press("\t")
+  back = player.wait(1s)
+  expect back.contains("This is the other side")
+  expect front.contains(art.traveler[1]) and not back.contains(art.traveler[1])
+
+  _ = player.press(each("\t", "w", "1"))
+  expect player.wait(1s) == front
 }
