@@ -17,6 +17,8 @@ pub type App {
   pub readonly frames: List<Picture> = [],
   // The player is looking at the surface that she isn't on.
   pub readonly is_peeking: Bool = false,
+  // The rest of the way to the moon, while it's being shown.
+  pub readonly tour: List<Move> = [],
   earlier: List<Journey> = [],
 }
 
@@ -26,10 +28,16 @@ pub fn App.level(self) -> read Level { levels[@level_number] }
 
 pub fn App.is_at_moon(self) -> Bool { @level().moon.is_reached_by(@traveler) }
 
+// Makes a move that the player chose.
 pub fn App.play(edit self, move: Move) {
   if @is_peeking { return @peek() }
   if @is_at_moon() { return }
 
+  @make(move)
+  if @is_at_moon() { @finished.add(@level_number) }
+}
+
+fn App.make(edit self, move: Move) {
   before = copy @traveler
   @settle()
   @traveler.make(move) catch reason {
@@ -39,8 +47,18 @@ pub fn App.play(edit self, move: Move) {
 
   @frames = motion.of_move(before, move, @traveler)
   @earlier.push(before)
-  if @is_at_moon() { @finished.add(@level_number) }
 }
+
+pub fn App.start_tour(edit self) {
+  @restart()
+  @tour = @level().solution()
+}
+
+pub fn App.continue_tour(edit self) {
+  if not @tour.is_empty() { @make(@tour.remove(0)) }
+}
+
+pub fn App.stop_tour(edit self) { @tour.clear() }
 
 // Clears away what the last key left on the screen, so that no key has to wait for it.
 fn App.settle(edit self) {
@@ -69,7 +87,12 @@ pub fn App.undo(edit self) {
   if @earlier.pop() is some(before) { @traveler = before }
 }
 
-pub fn App.restart(edit self) { @open(@level_number) }
+// This can be undone too, in case the key was pressed by mistake.
+pub fn App.restart(edit self) {
+  @settle()
+  @earlier.push(@traveler)
+  @traveler = @level().begin()
+}
 
 pub fn App.next_level(edit self) { @open((@level_number + 1) % levels.size) }
 

@@ -13,6 +13,8 @@ import ./panel
 const columns = 80
 const rows = 24
 
+const tour_pace = 250ms
+
 // This runs again after every key or timer, so it changes the state only inside a handler.
 pub fn show(edit state: App) {
   ui.intercept_keys(event => {
@@ -21,11 +23,18 @@ pub fn show(edit state: App) {
     true
   })
 
-  if not state.frames.is_empty() and ui.every("motion", motion.frame_time) { state.next_frame() }
+  if not state.frames.is_empty() {
+    if ui.every("motion", motion.frame_time) { state.next_frame() }
+  } else if not state.tour.is_empty() {
+    if ui.every("tour", tour_pace) { state.continue_tour() }
+  }
+
   ui.canvas((edit frame) => draw_screen(edit frame, state))
 }
 
 fn press(edit state: App, key: Key) {
+  if not state.tour.is_empty() { return state.stop_tour() }
+
   match key {
     :up | :char('w') => state.play(:walk(:north))
     :down | :char('s') => state.play(:walk(:south))
@@ -38,6 +47,7 @@ fn press(edit state: App, key: Key) {
     :tab => state.peek()
     :char('z') | :backspace => state.undo()
     :char('r') => state.restart()
+    :char('?') => state.start_tour()
     :char('n') => state.next_level()
     :char('b') => state.previous_level()
     :enter if state.is_at_moon() => state.next_level()
@@ -47,7 +57,7 @@ fn press(edit state: App, key: Key) {
 
 const key_help: [Str; 2] = [
   "arrows:walk,1-4:fold,u:unfold,p:punch,Space:go through,Tab:other side",
-  "z:undo,r:restart,n:next map,b:back,q:quit",
+  "z:undo,r:restart,n:next map,b:previous map,?:show the way,q:quit",
 ]
 
 fn blank(size: (Int, Int)) -> Frame {
@@ -108,6 +118,8 @@ fn draw_words(edit frame: Frame, state: App) {
 
   if state.is_peeking {
     frame.put(2, 19, "This is the other side. Press Tab to turn back.", writing(art.moonlight))
+  } else if not state.tour.is_empty() {
+    frame.put(2, 19, "She shows you the way. Press any key to take over.", writing(art.moonlight))
   } else if state.refusal is some(reason) {
     frame.put(2, 19, explain(reason), writing(art.warning, true))
   }

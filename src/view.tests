@@ -83,7 +83,7 @@ test "a small terminal is asked to grow" {
 }
 
 test "any keys can be typed at any size" (choices: List<u8>, width: u8, height: u8) {
-  keys = "wasd1234up zrnb\r\t"
+  keys = "wasd1234up zrnb?\r\t"
   var player = Player.new((width, height))
   _ = player.press(choices.map(choice => "{Char(keys[choice % keys.size])}").join(""))
   expect player.state.traveler.layout.thickest() <= player.state.level().max_layers
@@ -107,4 +107,19 @@ test "Tab shows the other side, and a move then only turns it back" {
 
   _ = player.press(each("\t", "w", "1"))
   expect player.wait(1s) == front
+}
+
+test "being shown the way reaches the moon, but doesn't earn it" {
+  var player = Player.new()
+  _ = player.press(each("?", "b?"))
+  screen = player.wait(10s)
+  expect screen.contains("She reaches up") and not screen.contains("●")
+}
+
+test "a key stops the tour, and undo returns to the player's own attempt" {
+  var player = Player.new()
+  attempt = player.press("1w")
+  _ = player.press("?x")
+  expect player.wait(1s) == screen_after("")
+  expect player.press("z") == attempt
 }
