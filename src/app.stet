@@ -90,8 +90,8 @@ pub fn App.undo(edit self) {
 // This can be undone too, in case the key was pressed by mistake.
 pub fn App.restart(edit self) {
   @settle()
-  @earlier.push(@traveler)
-  @traveler = @level().begin()
+  fresh = @level().begin()
+  @earlier.push(replace(edit @traveler, fresh))
 }
 
 pub fn App.next_level(edit self) { @open((@level_number + 1) % levels.size) }

@@ -107,7 +107,7 @@ fn draw_words(edit frame: Frame, state: App) {
   if state.is_at_moon() {
     frame.put(2, 20, "She reaches up, and the moon is paper too.", writing(art.moonlight, true))
     next = if state.finished.size == levels.size {
-      "That was the last of the {levels.size} moons. She folds the map away and sleeps."
+      "That makes all {levels.size} moons. She folds the map away and sleeps."
     } else {
       "Press Enter for the next map."
     }

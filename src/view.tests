@@ -47,7 +47,7 @@ test "the whole game can be played from the keyboard" {
     expect player.press("").contains(map.title)
     screen = player.press(map.solution().map(key_for).join(""))
     expect screen.contains("She reaches up")
-    expect screen.contains("the last of the 10 moons") == (number == 9)
+    expect screen.contains("all 10 moons") == (number == 9)
     _ = player.press("\r")
   }
 }
