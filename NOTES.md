@@ -14,3 +14,13 @@ SPEC.md is a short brief. These are the readings that the game takes.
 4. The traveler is never covered, and no stack is ever thicker than the paper takes. A fold at an open crease is refused for those two reasons alone.
 5. She never climbs more than two layers at once, and never stands on water, forest, mountain or wall.
 6. The moon can be reached on every map, and only from a tall enough stack right below it.
+
+## Other rules
+- Only the last fold can be unfolded.
+- A pierced cell still counts as a layer, and she can walk over it on either side.
+- Each map gives a number of punches. A punch that would pierce nothing new is refused, and isn't spent.
+- The paper turns over like a page, about the middle of the flat sheet. The moon stays where it is, and can be reached from either side.
+- Once she is at the moon she stays there, until an undo, a restart or another map.
+- Every map is open from the start. Leaving one forgets the attempt, but not that its moon was reached.
+- Watching the way restarts the map, and doesn't count as reaching its moon. Undo goes back through it, and through a restart.
+- While the other side is shown, a move only turns the paper back.
