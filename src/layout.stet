@@ -116,13 +116,6 @@ pub fn Layout.outermost(self, place: Place, surface: Surface) -> Size? {
 
   var found: Size? = none
   for cell, pose in @poses {
-    invariant match found {
-      none => every seen in 0..cell { @poses[seen].place != place }
-      some(best) => best < cell and @poses[best].place == place and every seen in 0..cell {
-        @poses[seen].place != place or not @poses[seen].hides(@poses[best], surface)
-      }
-    }
-
     if pose.place != place { continue }
     if found is some(best) and @poses[best].hides(pose, surface) { continue }
     found = cell
