@@ -83,6 +83,7 @@ test "a small terminal is asked to grow" {
 }
 
 test "any keys can be typed at any size" (choices: List<u8>, width: u8, height: u8) {
+  set_time_limit(120s)  // Every fold and turn draws all of its frames.
   keys = "wasd1234up zrnb?\r\t"
   var player = Player.new((width, height))
   _ = player.press(choices.map(choice => "{Char(keys[choice % keys.size])}").join(""))
