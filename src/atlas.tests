@@ -20,6 +20,23 @@ test "she has to be right below the moon, and high enough" {
   expect not Moon { place: here.neighbor(each(Direction.all)), height: 1 }.is_reached_by(traveler)
 }
 
+test "a stack that is taller than it need be reaches the moon too" {
+  var traveler = levels[3].begin()
+  for move in levels[3].solution() { traveler.make(move) }
+  expect traveler.height() == 4
+
+  height = each(1..=5)
+  expect Moon { place: levels[3].moon.place, height }.is_reached_by(traveler) == (height <= 4)
+}
+
+test "the moon stays where it is when the paper is turned over" {
+  var traveler = levels[6].begin()
+  traveler.punch()
+  traveler.go_through()
+  expect not Moon { place: Place { x: 1, y: 1 }, height: 1 }.is_reached_by(traveler)
+  expect Moon { place: Place { x: 10, y: 1 }, height: 1 }.is_reached_by(traveler)
+}
+
 // Tells apart all the states of a journey that has no holes.
 fn state_name(traveler: Journey) -> Text {
   var name = "{traveler.cell} {traveler.surface}", layout = traveler.layout

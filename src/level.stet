@@ -7,6 +7,13 @@ import ./sheet { Sheet }
 pub data Moon { place: Place, height: Size }
 
 pub fn Moon.is_reached_by(self, traveler: Journey) -> Bool {
+  // She is right below it, with at least that many layers under her. If the paper has been turned
+  // over, its columns run the other way.
+  spec hers = traveler.layout.poses[traveler.cell].place
+  spec column = if traveler.surface is :top { hers.x } else { traveler.sheet.width - 1 - hers.x }
+  spec layers = traveler.layout.poses.count(pose => pose.place == hers)
+  claim result == (column == @place.x and hers.y == @place.y and layers >= @height)
+
   traveler.on_desk(traveler.place()) == @place and traveler.height() >= @height
 }
 
