@@ -1,6 +1,6 @@
 // The traveler on her sheet of paper, and the rules for all that she does to it.
 import ./geometry { Direction, Fold, Half, Place, Surface }
-import ./layout { Layout, Side, is_exposed, is_folded }
+import ./layout { Layout, Side, is_exposed, is_folded, layers_at }
 import ./sheet { Sheet, Terrain }
 
 // How many layers she can go up in one step. She can jump down any number.
@@ -38,8 +38,15 @@ pub type Journey {
   claim is_exposed(@layout.poses, @cell, @surface)
   claim @holes.size == @layout.poses.size and @holes.size == @sheet.prints.size
   claim @terrain_showing(@cell).is_walkable
+  // No stack is ever thicker than the paper takes.
+  claim every pose in @layout.poses { layers_at(@layout.poses, pose.place) <= @max_layers }
+  claim every method { @sheet == old @sheet and @max_layers == old @max_layers }
+  // Neither a step nor the paper itself ever lifts her more than two layers.
+  claim every method { @height() <= (old self).height() + 2 }
 
 pub fn Journey.new(take sheet: Sheet, start: Place, max_layers: Size, punches: Size) -> Journey {
+  require max_layers >= 1  // The flat sheet is a layer.
+
   flat = Layout.flat(sheet.width, sheet.height)
   cell = flat.outermost(start, :top) else panic("she has to start on the sheet")
   if not sheet.terrain(cell, :front).is_walkable { panic("she has to start on open ground") }
@@ -92,7 +99,6 @@ pub fn Journey.walk(edit self, direction: Direction) {
   }
 
   claim if succeeds { @terrain_showing(@cell).is_walkable }
-  claim @height() <= (old self).height() + 2
 
   ahead = @on_desk(@on_desk(@place()).neighbor(direction))
   cell = @layout.outermost(ahead, @surface) else fail Refusal.edge
@@ -162,6 +168,7 @@ pub fn Journey.unfold(edit self) {
   claim @holes == old @holes
 
   origin = @layout.origin else fail Refusal.already_flat
+  proof layout.folding_thins_no_stack(origin.before.poses, origin.fold, @layout.poses)
   if origin.fold.lifts(origin.before.poses[@cell].place) { @surface = @surface.other() }
   @layout = origin.before
 }

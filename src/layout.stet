@@ -73,6 +73,8 @@ pub fn Layout.flat(width: Size, height: Size) -> Layout {
       and pose.place.y * width + pose.place.x == cell
   }
 
+  claim every pose in result.poses { layers_at(result.poses, pose.place) == 1 }
+
   poses = List.filled_by(width * height, cell => {
     Pose { place: Place { x: cell % width, y: cell / width }, side_up: :front, level: 0 }
   })
@@ -131,8 +133,25 @@ fn Pose.hides(self, other: Pose, surface: Surface) -> Bool {
   }
 }
 
+pub spec fn layers_at(poses: [Pose], place: Place) -> Int {
+  poses.count(pose => pose.place == place)
+}
+
+// A stack is carried whole, so each cell ends up among at least as many layers as it was.
+pub proof fn folding_thins_no_stack(before: [Pose], fold: Fold, after: [Pose]) {
+  require is_folded(before, fold, after)
+
+  claim every cell, pose in before {
+    layers_at(before, pose.place) <= layers_at(after, after[cell].place)
+  }
+}
+
 // How many layers lie at this place.
-pub fn Layout.thickness(self, place: Place) -> Size { @poses.count(pose => pose.place == place) }
+pub fn Layout.thickness(self, place: Place) -> Size {
+  claim result == layers_at(@poses, place)
+
+  @poses.count(pose => pose.place == place)
+}
 
 // How many layers the thickest stack has.
 pub fn Layout.thickest(self) -> Size {
