@@ -1,7 +1,7 @@
 // The traveler on her sheet of paper, and the rules for all that she does to it.
 import ./geometry { Direction, Fold, Half, Place, Surface }
 import ./layout { Layout, Side, is_exposed, is_folded, layers_at }
-import ./sheet { Sheet, Terrain }
+import ./sheet { Sheet, Terrain, is_bent_at, is_layout_of, lies_along }
 
 // How many layers she can go up in one step. She can jump down any number.
 pub const max_climb = 2
@@ -36,7 +36,7 @@ pub type Journey {
 }
   // She is never covered.
   claim is_exposed(@layout.poses, @cell, @surface)
-  claim @holes.size == @layout.poses.size and @holes.size == @sheet.prints.size
+  claim is_layout_of(@layout, @sheet) and @holes.size == @layout.poses.size
   claim @terrain_showing(@cell).is_walkable
   // No stack is ever thicker than the paper takes.
   claim every pose in @layout.poses { layers_at(@layout.poses, pose.place) <= @max_layers }
@@ -112,6 +112,14 @@ pub fn Journey.walk(edit self, direction: Direction) {
 
 // The fold that she would make at a crease: she pulls the far part over toward herself.
 pub fn Journey.fold_at(self, crease: Size) -> Fold? {
+  claim (result is none)
+    == (crease >= @sheet.creases.size or is_bent_at(@layout, @sheet.creases[crease]))
+  claim if result is some(fold) {
+    lies_along(@layout, @sheet.creases[crease], fold.line)
+      and not fold.lifts(@place())
+      and fold.onto == @surface
+  }
+
   if crease >= @sheet.creases.size { return none }
   line = try @sheet.open_crease(crease, @layout)
   flap: Half = if line.half_with(@place()) is :low { :high } else { :low }

@@ -1,6 +1,6 @@
 // How a sheet is folded: where each cell is, which side is up, and what is on top of what.
 // A cell is known by its number, counted in reading order on the front of the flat sheet.
-import ./geometry { Fold, Place, Surface, are_opposite }
+import ./geometry { Axis, Fold, Place, Surface, are_opposite }
 
 pub type Side = front | back
 
@@ -21,11 +21,52 @@ pub fn Pose.side_facing(self, surface: Surface) -> Side {
 // The last fold that was made, and what it was made from.
 pub data Origin { fold: Fold, before: Frozen<Layout> }
 
-pub type Layout { pub readonly poses: List<Pose>, pub readonly origin: Origin?, ceiling: Int }
+pub type Layout {
+  // How many cells each row of the flat sheet has.
+  pub readonly width: Size,
+  pub readonly poses: List<Pose>,
+  pub readonly origin: Origin?,
+  ceiling: Int,
+} where width > 0
   claim every pose in @poses { -@ceiling < pose.level < @ceiling }
   // Paper never passes through paper, so each stack has one order.
   claim are_apart(@poses)
-  claim if @origin is some(origin) { is_folded(origin.before.poses, origin.fold, @poses) }
+  claim is_whole(@poses, @width)
+  claim match @origin {
+    none => is_flat(@poses, @width)
+    some(origin) =>
+      origin.before.width == @width and is_folded(origin.before.poses, origin.fold, @poses)
+  }
+
+// Where a cell is on the flat sheet, along one axis.
+pub spec fn home(cell: Int, width: Int, axis: Axis) -> Int {
+  require width > 0
+
+  if axis is :x { cell % width } else { cell / width }
+}
+
+spec fn is_flat(poses: [Pose], width: Int) -> Bool {
+  require width > 0
+
+  every cell, pose in poses {
+    pose.side_up == :front
+      and pose.place.x == home(cell, width, :x)
+      and pose.place.y == home(cell, width, :y)
+  }
+}
+
+// Paper neither tears nor stretches, so no two cells are farther apart than on the flat sheet.
+pub spec fn is_whole(poses: [Pose], width: Int) -> Bool {
+  require width > 0
+
+  every a in 0..poses.size {
+    every b in 0..poses.size {
+      (poses[a].place.x - poses[b].place.x).abs() <= (home(a, width, :x) - home(b, width, :x)).abs()
+        and (poses[a].place.y - poses[b].place.y).abs()
+          <= (home(a, width, :y) - home(b, width, :y)).abs()
+    }
+  }
+}
 
 pub spec fn are_apart(poses: [Pose]) -> Bool {
   every a in 0..poses.size {
@@ -79,7 +120,7 @@ pub fn Layout.flat(width: Size, height: Size) -> Layout {
     Pose { place: Place { x: cell % width, y: cell / width }, side_up: :front, level: 0 }
   })
 
-  Layout { poses, origin: none, ceiling: 1 }
+  Layout { width, poses, origin: none, ceiling: 1 }
 }
 
 pub fn Layout.folded(self, fold: Fold) -> Layout {
@@ -97,7 +138,12 @@ pub fn Layout.folded(self, fold: Fold) -> Layout {
     }
   })
 
-  Layout { poses, origin: Origin { fold, before: Frozen.of(self) }, ceiling: 3 * @ceiling }
+  Layout {
+    width: @width,
+    poses,
+    origin: Origin { fold, before: Frozen.of(self) },
+    ceiling: 3 * @ceiling,
+  }
 }
 
 // No paper lies between this cell and that surface of its stack.
