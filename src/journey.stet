@@ -1,6 +1,7 @@
 // The traveler on her sheet of paper, and the rules for all that she does to it.
 import ./geometry { Direction, Fold, Half, Place, Surface }
 import ./layout { Layout, Side, is_exposed, is_folded, layers_at }
+import ./outline { flap_falls_short, has_stayed_inside }
 import ./sheet { Sheet, Terrain, is_bent_at, is_layout_of, lies_along }
 
 // How many layers she can go up in one step. She can jump down any number.
@@ -40,6 +41,8 @@ pub type Journey {
   claim @terrain_showing(@cell).is_walkable
   // No stack is ever thicker than the paper takes.
   claim every pose in @layout.poses { layers_at(@layout.poses, pose.place) <= @max_layers }
+  // Only what's inside the flat sheet's outline is drawn.
+  claim has_stayed_inside(@layout, @sheet)
   claim every method { @sheet == old @sheet and @max_layers == old @max_layers }
   // Neither a step nor the paper itself ever lifts her more than two layers.
   claim every method { @height() <= (old self).height() + 2 }
@@ -158,6 +161,7 @@ pub fn Journey.fold(edit self, crease: Size) {
     fail Refusal.would_cover
   }
 
+  proof flap_falls_short(@layout, @sheet, fold, @cell)
   folded = @layout.folded(fold)
   thickest = folded.thickest()
   if thickest > @max_layers { fail Refusal.too_thick(thickest) }
