@@ -2,6 +2,7 @@
 import ./geometry { Direction, Fold, Half, Place, Surface }
 import ./layout { Layout, Side, is_exposed, is_folded, layers_at }
 import ./outline { flap_falls_short, has_stayed_inside }
+import ./rules
 import ./sheet { Sheet, Terrain, is_bent_at, is_layout_of, lies_along }
 
 // How many layers she can go up in one step. She can jump down any number.
@@ -82,7 +83,10 @@ pub fn Journey.terrain(self, cell: Size, side: Side) -> Terrain {
 pub fn Journey.on_desk(self, place: Place) -> Place { @sheet.turned_place(place, @surface) }
 
 pub fn Journey.make(edit self, move: Move) {
+  claim succeeds == rules.is_allowed(old self, move)
   claim if fails { self == old self }
+  claim if succeeds { rules.has_taken_effect(old self, move, self) }
+  claim rules.changes_nothing_else(old self, move, self)
 
   match move {
     :walk(direction) => @walk(direction)
@@ -129,19 +133,13 @@ pub fn Journey.fold_at(self, crease: Size) -> Fold? {
   Fold { line, flap, onto: @surface }
 }
 
-// Some paper lies straight across the fold's line from her.
-spec fn lands_on_her(journey: Journey, fold: Fold) -> Bool {
-  any pose in journey.layout.poses {
-    geometry.are_opposite(fold.line, pose.place, journey.place())
-  }
-}
-
 pub fn Journey.fold(edit self, crease: Size) {
   claim if fails { self == old self }
   claim match (old self).fold_at(crease) {
     none => fails
-    some(fold) => succeeds
-      == (not lands_on_her(old self, fold) and (old @layout).folded(fold).thickest() <= @max_layers)
+    some(fold) => fails
+      == (rules.would_cover_her(old self, fold.line)
+        or rules.would_be_too_thick(old self, fold.line))
   }
 
   claim if succeeds {
@@ -163,6 +161,7 @@ pub fn Journey.fold(edit self, crease: Size) {
 
   proof flap_falls_short(@layout, @sheet, fold, @cell)
   folded = @layout.folded(fold)
+  proof layout.folding_joins_stacks(@layout.poses, fold, folded.poses)
   thickest = folded.thickest()
   if thickest > @max_layers { fail Refusal.too_thick(thickest) }
   @layout = Frozen.of(folded)
@@ -180,7 +179,7 @@ pub fn Journey.unfold(edit self) {
   claim @holes == old @holes
 
   origin = @layout.origin else fail Refusal.already_flat
-  proof layout.folding_thins_no_stack(origin.before.poses, origin.fold, @layout.poses)
+  proof layout.folding_joins_stacks(origin.before.poses, origin.fold, @layout.poses)
   if origin.fold.lifts(origin.before.poses[@cell].place) { @surface = @surface.other() }
   @layout = origin.before
 }

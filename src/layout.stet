@@ -1,6 +1,6 @@
 // How a sheet is folded: where each cell is, which side is up, and what is on top of what.
 // A cell is known by its number, counted in reading order on the front of the flat sheet.
-import ./geometry { Axis, Fold, Place, Surface, are_opposite }
+import ./geometry { Axis, Fold, Line, Place, Surface, are_opposite }
 
 pub type Side = front | back
 
@@ -183,12 +183,17 @@ pub spec fn layers_at(poses: [Pose], place: Place) -> Int {
   poses.count(pose => pose.place == place)
 }
 
-// A stack is carried whole, so each cell ends up among at least as many layers as it was.
-pub proof fn folding_thins_no_stack(before: [Pose], fold: Fold, after: [Pose]) {
+// The layers at a place, and those straight across the line from it.
+pub spec fn layers_once_folded(poses: [Pose], line: Line, place: Place) -> Int {
+  layers_at(poses, place) + poses.count(pose => are_opposite(line, pose.place, place))
+}
+
+// Each stack is carried whole, onto the one across the line. So unfolding never thickens one.
+pub proof fn folding_joins_stacks(before: [Pose], fold: Fold, after: [Pose]) {
   require is_folded(before, fold, after)
 
   claim every cell, pose in before {
-    layers_at(before, pose.place) <= layers_at(after, after[cell].place)
+    layers_at(after, after[cell].place) == layers_once_folded(before, fold.line, pose.place)
   }
 }
 
