@@ -5,6 +5,7 @@ import ./journey { Journey, Move, Refusal }
 import ./level { Level }
 import ./motion
 import ./picture { Picture }
+import ./rules
 
 pub type App {
   pub readonly level_number: Size,
@@ -21,6 +22,12 @@ pub type App {
   pub readonly tour: List<Move> = [],
   earlier: List<Journey> = [],
 }
+  claim @level_number < levels.size
+  // The paper takes as many layers as its map says, even after an undo.
+  claim @traveler.max_layers == levels[@level_number].max_layers
+  claim every before in @earlier { before.max_layers == @traveler.max_layers }
+  // Only the player's own move earns a moon, and nothing takes one away.
+  claim every method except [play] { identical(@finished, old @finished) }
 
 pub fn App.new() -> App { App { level_number: 0, traveler: levels[0].begin() } }
 
@@ -30,6 +37,21 @@ pub fn App.is_at_moon(self) -> Bool { @level().moon.is_reached_by(@traveler) }
 
 // Makes a move that the player chose.
 pub fn App.play(edit self, move: Move) {
+  spec is_heeded = not (old @is_peeking) and not (old self).is_at_moon()
+  claim if is_heeded and rules.is_allowed(old @traveler, move) {
+    rules.has_taken_effect(old @traveler, move, @traveler)
+      and rules.changes_nothing_else(old @traveler, move, @traveler)
+      and @earlier == old @earlier + [old @traveler]
+  } else {
+    @traveler == old @traveler and @earlier == old @earlier
+  }
+
+  claim @level_number == old @level_number and not @is_peeking
+  claim every number: Size {
+    @finished.has(number)
+      == ((old @finished).has(number) or (is_heeded and number == @level_number and @is_at_moon()))
+  }
+
   if @is_peeking { return @peek() }
   if @is_at_moon() { return }
 
@@ -83,6 +105,12 @@ pub fn App.next_frame(edit self) {
 }
 
 pub fn App.undo(edit self) {
+  claim if (old @earlier).is_empty() {
+    @traveler == old @traveler and @earlier.is_empty()
+  } else {
+    old @earlier == @earlier + [@traveler]
+  }
+
   @settle()
   if @earlier.pop() is some(before) { @traveler = before }
 }

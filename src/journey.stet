@@ -51,6 +51,11 @@ pub type Journey {
 pub fn Journey.new(take sheet: Sheet, start: Place, max_layers: Size, punches: Size) -> Journey {
   require max_layers >= 1  // The flat sheet is a layer.
 
+  claim result.sheet == Frozen.of(sheet) and result.layout.origin is none
+  claim result.max_layers == max_layers
+  claim result.punches_left == punches and not result.holes.has(true)
+  claim result.place() == start and result.surface == :top
+
   flat = Layout.flat(sheet.width, sheet.height)
   cell = flat.outermost(start, :top) else panic("she has to start on the sheet")
   if not sheet.terrain(cell, :front).is_walkable { panic("she has to start on open ground") }
