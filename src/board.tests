@@ -1,4 +1,6 @@
 import ./level { Level }
+import ./paper_model { Model }
+import ./scenes { Mark, Marks }
 
 const pond = Level {
   title: "Pond",
@@ -36,4 +38,109 @@ test "when the paper is turned over, its creases and holes go with it but the mo
   traveler.walk(:south)
   expect drawn(traveler)
     == [`     1▏`, `   /\ ▏   ▗██▖`, `2_/__\▏.__▝██▘`, `  ╤╤╤╤(☾2) o`, `  ╧╧╧╧▏.  /A\`]
+}
+
+test layer_mark {
+  9  => '9'
+  10 => '+'
+}
+
+test "the front is cream, and the back is lilac" {
+  (front, back) = (art.paper(:front), art.paper(:back))
+  expect front.red > front.green > front.blue
+  expect back.blue > back.red > back.green
+}
+
+// The paper has a margin of two columns and one row, for its creases' keys.
+fn Marks.in_cell(self, spot: (Int, Int), column: Int, row: Int) -> Mark {
+  @at(2 + 4 * spot.0 + column, 1 + 2 * spot.1 + row)
+}
+
+// Looks at the lower row of a cell, which the moon's mark never hides.
+fn check_pile(marks: Marks, model: Model, spot: (Int, Int)) {
+  row = List.filled_by(4, column => marks.in_cell(spot, column, 1))
+  pile = model.desk.pile(spot)
+  top = pile.last() else {
+    expect row.all(mark => mark == Mark {})
+    return
+  }
+
+  // A crease may take the first column, and the blanks.
+  stamp = art.stamp(model.terrain(top))
+  var print = "{stamp.rows[1]}"
+  if pile.size > 1 {
+    _ = print.pop()
+    print.add("{pile.size}")
+  }
+
+  expect row[1..].map(mark => if mark.char == '_' { ' ' } else { mark.char })
+    == print.char_list()[1..]
+
+  var ground = art.paper(if top.is_front_up { :front } else { :back }).toward(stamp.ink, stamp.wash)
+  for _ in pile[1..] { ground = ground.toward(rgb(0xffffff), 14) }
+  expect row[1].style.background == ground.color()
+
+  // The night shows only through a hole that goes right through.
+  expect (row[1].style.color == art.night.color()) == pile.all(square => square.has_hole)
+
+  for (column, beside) in [(0, spot.0 - 1), (3, spot.0 + 1)] {
+    is_in_shadow = model.desk.pile((beside, spot.1)).size > pile.size
+    expect (row[column].style.background != ground.color()) == is_in_shadow
+  }
+}
+
+fn check_creases(marks: Marks, model: Model, hidden: (Int, Int)?) {
+  lines = model.map.creases.map(crease => model.line_of(crease))
+  for spot, _ in model.desk.piles {
+    if spot == hidden { continue }
+    expect (marks.in_cell(spot, 0, 1).char == '▏') == lines.has(Line { axis: :x, at: spot.0 })
+    expect marks.in_cell(spot, 1, 1).style.underline == lines.has(Line { axis: :y, at: spot.1 + 1 })
+  }
+
+  for at in 1..model.width {
+    expect marks.at(1 + 4 * at, 0).char == key_for(lines, Line { axis: :x, at })
+  }
+
+  for at in 1..model.height {
+    expect marks.at(0, 2 * at).char == key_for(lines, Line { axis: :y, at })
+  }
+}
+
+// Creases that lie on one line make the same fold, and the last one's key is shown.
+fn key_for(lines: [Line?], line: Line) -> Char {
+  number = lines.find_last_where(other => other == line) else return ' '
+  Char("123456"[number])
+}
+
+fn check_board(traveler: Journey, surface: Surface, model: Model, hers: (Int, Int)?) {
+  var frame = Frame.new((4 * model.width + 4, 2 * model.height + 2))
+  moon = model.map.moon
+  draw(edit frame, traveler, surface, moon)
+  marks = Marks.of(frame)
+  for y in 0..model.height {
+    for x in 0..model.width {
+      spot = (x, y)
+      expect (marks.in_cell(spot, 1, 1).char == 'A') == (spot == hers)
+      expect (marks.in_cell(spot, 1, 0).char == '☾')
+        == (Place { x, y } == moon.place and spot != hers)
+      if spot != hers { check_pile(marks, model, spot) }
+    }
+  }
+
+  expect frame.text().contains("(☾{moon.height})") == (hers != (moon.place.x, moon.place.y))
+  check_creases(marks, model, hers)
+}
+
+test "the board shows the top of each of the model's piles" {
+  for scene in scenes.of_game(each(0..scenes.game_count)) {
+    check_board(scene.real, scene.real.surface, scene.model, scene.model.traveler)
+  }
+}
+
+test "a look at the other side shows the model's piles turned over, without her" {
+  for scene in scenes.of_game(each(0..scenes.game_count)) {
+    var turned = copy scene.model
+    turned.turn_over()
+    check_board(scene.real, scene.real.surface.other(), turned, none)
+  }
 }

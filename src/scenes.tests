@@ -1,0 +1,53 @@
+// What the tests of drawing share: many states of the paper, and a way to read a frame's colors.
+import random
+import extra/tui { Frame, Style }
+import ./atlas { levels }
+import ./geometry
+import ./paper_model { Twins, open_country, random_move }
+
+// There's a game for each map's route, and the rest are random.
+pub const game_count = levels.size + 4
+
+// Each state that a game passes through, with the model's account of it.
+pub fn of_game(number: Size) -> List<Twins> {
+  var rng = random.new(number)
+  (map, moves) = match levels.get(number) {
+    some(level) => (copy level, level.solution())
+    none => (open_country(16), List.filled_by(150, _ => random_move(edit rng)))
+  }
+
+  var twins = Twins.new(map), scenes: List<Twins> = [twins]
+  for move in moves {
+    twins.make(move)
+    if twins.real != scenes[scenes.size - 1].real { scenes.push(twins) }
+  }
+
+  scenes
+}
+
+test "the games reach the states that are hardest to draw" {
+  scenes = List.filled_by(game_count, of_game).flat_map(game => game)
+  surface = each(geometry.Surface.all)
+  piles = scenes
+    .filter(scene => scene.real.surface == surface)
+    .flat_map(scene => scene.model.desk.piles.values())
+  expect piles.any(pile => pile.size == 8)  // No map takes more.
+  expect piles.any(pile => pile.size > 1 and pile.all(square => square.has_hole))
+  expect piles.any(pile => pile[pile.size - 1].has_hole and not pile[0].has_hole)
+  expect piles.any(pile => pile[0].has_hole and not pile[pile.size - 1].has_hole)
+}
+
+pub data Mark { char: Char = ' ', style: Style = Style {} }
+
+pub type Marks { rows: List<List<Mark>> }
+
+pub fn Marks.of(frame: Frame) -> Marks {
+  rows = frame.runs().map(runs => {
+    runs.flat_map(run => run.text.char_list().map(char => Mark { char, style: run.style }))
+  })
+
+  Marks { rows }
+}
+
+// A frame's runs leave out the blanks at the end of each row.
+pub fn Marks.at(self, column: Int, row: Int) -> Mark { @rows[row].get(column) else Mark {} }
