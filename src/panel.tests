@@ -1,5 +1,8 @@
+import extra/tui { Color }
 import ./atlas { levels }
 import ./journey { Move }
+import ./paper_model { Model, Square }
+import ./scenes { Marks }
 
 const stairs = 3
 
@@ -36,4 +39,96 @@ test "the flat sheet says which side she is on" {
   expect frame.text().contains("front (here)") and not frame.text().contains("back (here)")
   draw(edit frame, after(levels[stairs].solution()), levels[stairs].moon)
   expect frame.text().contains("back (here)") and frame.text().contains("Height 4 of 4")
+}
+
+fn drawn(traveler: Journey, moon: Moon) -> Frame {
+  var frame = Frame.new((columns, 18))
+  draw(edit frame, traveler, moon)
+  frame
+}
+
+// The color of a dot, counted from the panel's top left corner.
+fn Marks.dot(self, x: Int, y: Int) -> Color {
+  mark = @at(x, y / 2)
+  if mark.char == ' ' { return art.night.color() }
+  if mark.char == ['▀', '▄'][y % 2] { mark.style.color } else { mark.style.background }
+}
+
+test "the side view shows the model's piles along her row, and the moon over its place" {
+  for scene in scenes.of_game(each(0..scenes.game_count)) {
+    (model, moon) = (scene.model, scene.model.map.moon)
+    marks = Marks.of(drawn(scene.real, moon))
+    for x in 0..2 * model.width {
+      spot = (x / 2, model.traveler.1)
+      upward = List.filled_by(14, altitude => marks.dot(1 + x, 13 - altitude))
+
+      stripes = [art.paper(:front), art.paper(:front).toward(art.pencil, 30)]
+      var tower = List.filled_by(model.desk.pile(spot).size, layer => stripes[layer % 2].color())
+      if spot == model.traveler { tower += [art.cloak.color(), art.chalk.color()] }
+      expect upward[..tower.size] == tower
+      expect upward[tower.size..].all(
+        dot => dot == art.night.color() or dot == art.moonlight.color()
+      )
+
+      // The moon begins just above where her head would be, unless something is in front of it.
+      if spot.0 == moon.place.x and tower.size <= moon.height + 2 {
+        expect upward.find(art.moonlight.color()) == moon.height + 2
+      }
+    }
+  }
+}
+
+fn flat_color(model: Model, home: (Int, Int), is_front_up: Bool) -> Rgb {
+  square = Square { home, is_front_up, has_hole: model.desk.has_hole_in(home) }
+  if square == model.desk.top(model.traveler) { return art.cloak }
+  if square.has_hole { return art.night }
+
+  stamp = art.stamp(model.terrain(square))
+  paper = art.paper(if is_front_up { :front } else { :back })
+  paper.toward(stamp.ink, stamp.wash).toward(stamp.ink, stamp.wash)
+}
+
+test "the little sheets show each side as it's drawn in the atlas, with her and the holes" {
+  for scene in scenes.of_game(each(0..scenes.game_count)) {
+    model = scene.model
+    frame = drawn(scene.real, model.map.moon)
+    marks = Marks.of(frame)
+    for y in 0..model.height {
+      for x in 0..model.width {
+        expect marks.dot(1 + x, 28 + y) == flat_color(model, (x, y), true).color()
+        expect marks.dot(14 + x, 28 + y)
+          == flat_color(model, (model.width - 1 - x, y), false).color()
+      }
+    }
+
+    is_on_front = model.desk.top(model.traveler).is_front_up
+    expect frame.text().contains("front (here)") == is_on_front
+    expect frame.text().contains("back (here)") != is_on_front
+  }
+}
+
+fn outlook_in(model: Model, crease: Size) -> Text {
+  var trial = copy model
+  trial.make(:fold(crease)) catch reason {
+    return match reason {
+      :would_cover => "would cover her"
+      :too_thick(layers) => "is too thick: {layers} layers"
+      else => "is folded"
+    }
+  }
+
+  "makes {trial.desk.thickest()} ■"
+}
+
+test "on each map, the panel has room to say just what the model would do" {
+  for scene in scenes.of_game(each(0..levels.size)) {
+    (model, map) = (scene.model, scene.model.map)
+    text = drawn(scene.real, map.moon).text()
+    height = model.desk.pile(model.traveler).size
+    expect text.contains("Height {height} of {map.moon.height}  Punches {model.punches}")
+    expect text.contains("takes {map.max_layers} layers")
+    for crease in 0..map.creases.size {
+      expect text.contains("{crease + 1} {outlook_in(model, crease)}")
+    }
+  }
 }

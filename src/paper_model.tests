@@ -70,6 +70,10 @@ pub fn Desk.pile(self, spot: (Int, Int)) -> List<Square> {
   if @piles.get(spot) is some(pile) { pile } else { [] }
 }
 
+pub fn Desk.thickest(self) -> Int {
+  @piles.map((_, pile) => pile.size).max() else panic("the paper is lost")
+}
+
 pub fn Desk.has_hole_in(self, home: (Int, Int)) -> Bool {
   @piles.any((_, pile) => pile.any(square => square.home == home and square.has_hole))
 }
@@ -130,8 +134,7 @@ fn Model.fold(edit self, number: Size) {
     if landing == @traveler { fail Refusal.would_cover }
   }
 
-  thickest = desk.piles.map((_, pile) => pile.size).max() else panic("the paper is lost")
-  if thickest > @map.max_layers { fail Refusal.too_thick(thickest) }
+  if desk.thickest() > @map.max_layers { fail Refusal.too_thick(desk.thickest()) }
   @earlier.push(replace(edit @desk, desk))
 }
 
@@ -149,7 +152,7 @@ fn Model.unfold(edit self) {
   if @desk.top(@traveler) != hers { @turn_over() }
 }
 
-fn Model.make(edit self, move: Move) {
+pub fn Model.make(edit self, move: Move) {
   is_open = @desk.pile(@traveler).all(square => square.has_hole)
   match move {
     :walk(direction) => @walk(direction)
