@@ -27,7 +27,13 @@ fn folding(open: Journey, closed: Journey) -> List<Picture> {
   line = open.sheet.turned_line(origin.fold.line, closed.surface)
   (flat, folded) = (paper_picture(open, closed.surface), paper_picture(closed, closed.surface))
   count = 6 + 3 * closed.layout.thickest()
-  List.filled_by(count, frame => half_folded(flat, folded, line, tilt_at(frame, count)))
+
+  // If the paper has been turned over since this fold was made, its flap closes out of sight.
+  is_underneath = origin.fold.onto != closed.surface
+  List.filled_by(count, frame => {
+    tilt = tilt_at(frame, count)
+    if is_underneath and tilt <= 0.0 { folded } else { half_folded(flat, folded, line, tilt) }
+  })
 }
 
 // How wide something looks as it makes half a turn: from nearly 1, through 0, to nearly -1.
