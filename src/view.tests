@@ -1,5 +1,6 @@
 // A Session runs the view with no terminal.
 import ./journey { Move }
+import ./scenes { Marks }
 
 data Player { state: App, session: ui.Session }
 
@@ -123,4 +124,68 @@ test "a key stops the tour, and undo returns to the player's own attempt" {
   _ = player.press("?x")
   expect player.wait(1s) == screen_after("")
   expect player.press("z") == attempt
+}
+
+test "undo goes back through the tour a move at a time" {
+  var player = Player.new()
+  _ = player.press("?")
+  _ = player.wait(10s)
+  expect player.press("z") == screen_after("wwdd1dd")
+  expect player.press("zzzzzzz") == screen_after("")
+}
+
+test "undo takes her away from the moon, which stays earned" {
+  screen = screen_after("wwdd1dds{each("z", "\x7f")}")
+  expect screen.contains("● ○") and not screen.contains("She reaches up")
+}
+
+test "leaving a map forgets the attempt, but not that its moon was reached" {
+  expect screen_after("1w{each("nb", "bn", "nbz")}") == screen_after("")
+  expect screen_after("1wnz") == screen_after("n")
+  expect screen_after("wwdd1ddsnb") == screen_after("wwdd1ddsr")
+}
+
+test "Enter leaves a map only at its moon" { expect screen_after("w\r") == screen_after("w") }
+
+test "each refusal says what's in the way" {
+  (keys, words) = each(
+    ("aa", "The paper ends there."),
+    ("bss32d4s", "That's 3 layers up, and she can climb only 2."),
+    ("2", "This map has no such crease."),
+    ("11", "That crease is already folded."),
+    ("u", "The paper is already flat."),
+    ("p", "She has no punch to use."),
+    ("bpp", "There's already a hole right through."),
+    (" ", "There's no hole here."),
+    ("bsspdddddddd12a ", "There's whole paper under this hole."),
+  )
+
+  expect screen_after(keys).contains(words)
+}
+
+test "all of each map fits on the screen, flat or folded, and Tab shows its other surface" {
+  number = each(0..levels.size)
+  route = levels[number].solution()
+  is_peeking = each(false, true)
+  var state = App.new()
+  for _ in 0..number { state.next_level() }
+  for move in route[..each(0, route.size - 1)] { state.play(move) }
+  if is_peeking { press(edit state, :tab) }
+  while not state.frames.is_empty() { state.next_frame() }
+
+  var screen = Frame.new((80, 24))
+  draw_screen(edit screen, state)
+  marks = Marks.of(screen)
+  hers = state.traveler.surface
+  paper = board.paper_picture(state.traveler, if is_peeking { hers.other() } else { hers })
+  moon = levels[number].moon.place
+  (left, top) = (26 - paper.columns / 2, 10 - paper.rows / 2)
+  for row in 0..paper.rows {
+    for column in 0..paper.columns {
+      if (column / 4, row) == (moon.x, 2 * moon.y) { continue }  // The moon's mark is in front.
+      (mark, glyph) = (marks.at(left + column, top + row), paper.get(column, row))
+      expect mark.char == (glyph?.char else ' ')
+      expect mark.style.background == (glyph?.paper else art.night).color()
+    }
+  }
 }
