@@ -123,7 +123,12 @@ fn check_board(traveler: Journey, surface: Surface, model: Model, hers: (Int, In
       expect (marks.in_cell(spot, 1, 1).char == 'A') == (spot == hers)
       expect (marks.in_cell(spot, 1, 0).char == '☾')
         == (Place { x, y } == moon.place and spot != hers)
-      if spot != hers { check_pile(marks, model, spot) }
+      if spot == hers {
+        ground = if model.desk.top(spot).has_hole { art.night } else { art.cloak }
+        expect marks.in_cell(spot, 1, 1).style.background == ground.color()
+      } else {
+        check_pile(marks, model, spot)
+      }
     }
   }
 

@@ -111,6 +111,14 @@ test "Tab shows the other side, and a move then only turns it back" {
   expect player.wait(1s) == front
 }
 
+test "Tab turns the paper back the way that it came" {
+  var state = App.new()
+  state.peek()
+  expect state.frames == motion.turning_over(state.traveler, :top)
+  state.peek()
+  expect state.frames == motion.turning_over(state.traveler, :bottom)
+}
+
 test "being shown the way reaches the moon, but doesn't earn it" {
   var player = Player.new()
   _ = player.press(each("?", "b?"))
