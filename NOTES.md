@@ -14,6 +14,8 @@ SPEC.md is a short brief. These are the readings that the game takes.
 4. The traveler is never covered, and no stack is ever thicker than the paper takes. A fold at an open crease is refused for those two reasons alone.
 5. She never climbs more than two layers at once, and never stands on water, forest, mountain or wall.
 6. The moon can be reached on every map, and only from a tall enough stack right below it.
+7. Folded paper never lies outside the flat sheet's outline, since only that much is drawn.
+8. No move changes the sheet or its limit of layers, and only a punch makes a hole or spends a punch.
 
 ## Other rules
 - Only the last fold can be unfolded.

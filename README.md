@@ -20,20 +20,29 @@ It needs a terminal of at least 80 by 24, and looks best in color. It saves noth
 | ? | Watch a way to the moon. |
 | q | Quit. |
 
-The front of the paper is cream and its back is lilac. A digit in a cell's corner counts the layers there. `(☾4)` marks the place below the moon: stand there on four layers. The panel shows her row from the side, what each fold would do, and both sides of the flat sheet.
+The front of the paper is cream and its back is lilac. A digit in a cell's corner counts the layers there. `(☾4)` marks the place below the moon: stand there on four layers or more. The panel shows her row from the side, what each fold would do, and both sides of the flat sheet.
 
 ## What's proved
-- A fold mirrors the flap across its line, turns each of its cells over, and lays them on the rest in reverse order. No other cell moves, none is lost, and no two share a layer in one place.
-- Unfolding puts every cell back as it was before the last fold, whatever she did in between. Folding and unfolding change no hole.
-- A punch pierces every cell stacked where she stands, and no other.
-- She is never covered, and the cell that she stands on always shows open ground or a hole.
-- A fold along a line is refused exactly when it would cover her or make a stack thicker than the paper takes. Finding that line from a marked crease is only tested.
-- A step goes to the next square and at most two layers up. She can go through a hole exactly when every layer there is pierced.
+These hold for any sheet, after any moves. src/rules.stet says exactly when each move is allowed, and what it does.
+- A fold mirrors the flap across its line, turns each of its cells over, and lays them on her side of the rest in reverse order. No other cell moves, none is lost, no two share a layer in one place, and the paper never tears.
+- That line is where the chosen crease lies now, wherever earlier folds have carried it. A fold at an open crease is refused exactly when it would cover her or make a stack thicker than the paper takes.
+- The last fold can always be unfolded, and that puts every cell back as it was before it, whatever she did in between.
+- A punch pierces every cell stacked where she stands, and no other. It's allowed exactly when she has one left and it would pierce something new. No other move changes a hole or spends a punch.
+- A step is allowed exactly when the next square shows open ground or a hole, at most two layers up. She can go through a hole exactly when every layer there is pierced. No move lifts her more than two layers.
+- She is never covered, and never stands on water, forest, mountain or wall.
+- No stack is ever thicker than the map allows, and folded paper never lies outside the flat sheet's outline. No move changes the sheet or its limit of layers.
 - A refused move changes neither her nor the paper.
+- The moon is reached exactly when she is right below it on at least its number of layers, whichever side is up. The player's moves then do nothing, as they do while the other side is shown. At any other time they follow the rules above.
+- A moon is earned exactly when the player's own move reaches it, and is never taken away. Undo, straight after a move, puts her and the paper back as they were.
+
+The proofs begin with a sheet that has been read and a move that has been chosen, and they end with the game's state. They don't cover what's drawn, and they don't rule out a panic.
 
 ## What's only tested
-- Following creases through folds, turning the paper over, and that every fair step is allowed. Long random games are compared with a plain model of piled paper.
-- Each map's moon can be reached, and only from high enough and right below it. A map that gives a punch can't be won without it.
-- The screen, the keys, undo and the animations.
+- Reading a map's drawing, and starting with that map's sheet, place and punches.
+- Which reason a refusal gives. Each map's route and long random games are compared, move by move, with a plain model of piled paper.
+- The board from both sides, the side view, the little sheets and the panel's words. They're compared with that model too, and the drawings' colors with them.
+- Each map's moon can be reached, and a map that gives a punch can't be won without it.
+- The keys, the messages, the animations, restarting, changing maps and watching the way.
 
-Indexes and arithmetic that the compiler can't prove safe are checked at run time.
+## What's checked at run time
+A map has to be well drawn, take at least one layer, and start her on open ground. Indexes and arithmetic that the compiler can't prove safe are checked too.
