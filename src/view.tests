@@ -197,3 +197,8 @@ test "all of each map fits on the screen, flat or folded, and Tab shows its othe
     }
   }
 }
+
+test "she isn't told to stand farther from a crease when she is as far as the paper goes" {
+  screen = screen_after("nnna2")
+  expect screen.contains("That fold would cover her") and not screen.contains("farther")
+}
