@@ -179,7 +179,7 @@ test "all of each map fits on the screen, flat or folded, and Tab shows its othe
   for _ in 0..number { state.next_level() }
   for move in route[..each(0, route.size - 1)] { state.play(move) }
   if is_peeking { press(edit state, :tab) }
-  while not state.frames.is_empty() { state.next_frame() }
+  state.come_to_rest()
 
   var screen = Frame.new((80, 24))
   draw_screen(edit screen, state)
@@ -201,4 +201,41 @@ test "all of each map fits on the screen, flat or folded, and Tab shows its othe
 test "she isn't told to stand farther from a crease when she is as far as the paper goes" {
   screen = screen_after("nnna2")
   expect screen.contains("That fold would cover her") and not screen.contains("farther")
+}
+
+// Each state of a sitting along a map's route, from the start to the moon, with the paper at rest.
+fn along_route(number: Size) -> List<App> {
+  var state = App.new()
+  for _ in 0..number { state.next_level() }
+
+  var states: List<App> = [state]
+  for move in levels[number].solution() {
+    state.play(move)
+    state.come_to_rest()
+    states.push(state)
+  }
+
+  states
+}
+
+fn App.come_to_rest(edit self) {
+  while not @frames.is_empty() { @next_frame() }
+}
+
+// A refusal's first sentence says what's in the way, and any other is advice.
+test "the only advice in a refusal is a key, and that key works" {
+  for state in along_route(each(0..levels.size)) {
+    for key in "wasd1234up ".chars {
+      var trial = copy state
+      press(edit trial, :char(key))
+      reason = trial.refusal else continue
+      words = explain(reason)
+      (_, some(advice)) = words.cut_text(". ") else continue
+      expect advice.starts_with("Press ")
+
+      name = advice.words().list()[1]
+      press(edit trial, :char(if name == "Space" { ' ' } else { Char(name[0]) }))
+      expect trial.refusal is none and trial.traveler != state.traveler
+    }
+  }
 }
