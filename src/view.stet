@@ -135,7 +135,7 @@ fn explain(reason: Refusal) -> Text {
     :too_steep(layers) => "That's {layers} layers up, and she can climb only {journey.max_climb}."
     :no_such_crease => "This map has no such crease."
     :already_folded => "That crease is already folded. Press u to open the last fold."
-    :would_cover => "That fold would cover her. She has to stand farther from the crease."
+    :would_cover => "That fold would cover her: the flap would land where she stands."
     :too_thick(layers) => "Too thick! That fold would make {layers} layers."
     :already_flat => "The paper is already flat."
     :no_punches_left => "She has no punch to use."
