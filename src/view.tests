@@ -239,3 +239,8 @@ test "the only advice in a refusal is a key, and that key works" {
     }
   }
 }
+
+test "Tab says that it shows the other side, at the moon too" {
+  screen = screen_after("wwdd1dds\t")
+  expect screen.contains("This is the other side") and screen.contains("Press Enter")
+}
