@@ -181,9 +181,7 @@ test "all of each map fits on the screen, flat or folded, and Tab shows its othe
   if is_peeking { press(edit state, :tab) }
   state.come_to_rest()
 
-  var screen = Frame.new((80, 24))
-  draw_screen(edit screen, state)
-  marks = Marks.of(screen)
+  marks = Marks.of(state.screen())
   hers = state.traveler.surface
   paper = board.paper_picture(state.traveler, if is_peeking { hers.other() } else { hers })
   moon = levels[number].moon.place
@@ -222,6 +220,12 @@ fn App.come_to_rest(edit self) {
   while not @frames.is_empty() { @next_frame() }
 }
 
+fn App.screen(self) -> Frame {
+  var screen = Frame.new((80, 24))
+  draw_screen(edit screen, self)
+  screen
+}
+
 // A refusal's first sentence says what's in the way, and any other is advice.
 test "the only advice in a refusal is a key, and that key works" {
   for state in along_route(each(0..levels.size)) {
@@ -243,4 +247,18 @@ test "the only advice in a refusal is a key, and that key works" {
 test "Tab says that it shows the other side, at the moon too" {
   screen = screen_after("wwdd1dds\t")
   expect screen.contains("This is the other side") and screen.contains("Press Enter")
+}
+
+test "she is out of sight exactly when the screen says that this is the other side" {
+  keys = each("", "\t", "\t\t", "\tw", "\tz", "\tr", "\t?", "\tn")
+  var states = along_route(each(0..levels.size))
+  for edit state in states {
+    for key in keys.chars {
+      press(edit state, if key == '\t' { :tab } else { :char(key) })
+    }
+
+    state.come_to_rest()
+    screen = state.screen().text()
+    expect screen.contains(art.traveler[1]) != screen.contains("This is the other side")
+  }
 }
