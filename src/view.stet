@@ -87,6 +87,7 @@ fn draw_screen(edit screen: Frame, state: App) {
   frame.put_frame(0, 1, desk)
   frame.put_frame(53, 1, strip)
   draw_title(edit frame, state)
+  draw_notice(edit frame, state)
   draw_words(edit frame, state)
   draw_keys(edit frame)
   screen.put_frame((screen.columns - columns) / 2, (screen.rows - rows) / 2, frame)
@@ -103,6 +104,16 @@ fn draw_title(edit frame: Frame, state: App) {
   }
 }
 
+fn draw_notice(edit frame: Frame, state: App) {
+  if state.is_peeking {
+    frame.put(2, 19, "This is the other side. Press Tab to turn back.", writing(art.moonlight))
+  } else if not state.tour.is_empty() {
+    frame.put(2, 19, "She shows you the way. Press any key to take over.", writing(art.moonlight))
+  } else if state.refusal is some(reason) {
+    frame.put(2, 19, explain(reason), writing(art.warning, true))
+  }
+}
+
 fn draw_words(edit frame: Frame, state: App) {
   if state.is_at_moon() {
     frame.put(2, 20, "She reaches up, and the moon is paper too.", writing(art.moonlight, true))
@@ -114,14 +125,6 @@ fn draw_words(edit frame: Frame, state: App) {
 
     frame.put(2, 21, next, writing(art.chalk))
     return
-  }
-
-  if state.is_peeking {
-    frame.put(2, 19, "This is the other side. Press Tab to turn back.", writing(art.moonlight))
-  } else if not state.tour.is_empty() {
-    frame.put(2, 19, "She shows you the way. Press any key to take over.", writing(art.moonlight))
-  } else if state.refusal is some(reason) {
-    frame.put(2, 19, explain(reason), writing(art.warning, true))
   }
 
   hint = tui.Run { text: state.level().hint, style: writing(art.chalk) }
