@@ -262,3 +262,8 @@ test "she is out of sight exactly when the screen says that this is the other si
     expect screen.contains(art.traveler[1]) != screen.contains("This is the other side")
   }
 }
+
+test "she keeps her head when she folds from below the moon" {
+  screen = screen_after("bbssssddddd1")
+  expect screen.contains(art.traveler[0]) and not screen.contains("☾")
+}
