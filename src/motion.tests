@@ -1,4 +1,6 @@
+import extra/tui { Frame }
 import ./atlas { levels }
+import ./level { Moon }
 import ./scenes
 
 // The frames of the last of these moves.
@@ -80,5 +82,36 @@ test "a flap that's unfolded from underneath never shows through the paper above
         expect [above.get(column, row), opened.get(column, row)].has(frame.get(column, row))
       }
     }
+  }
+}
+
+test "however the paper moves, the moon's mark is in front of everything but her" {
+  game = scenes.of_game(each(0..scenes.game_count))
+  for at in 0..game.size by 5 {
+    before = game[at].real
+    moon = Moon { place: before.on_desk(before.place()), height: 9 }
+    for move in [Move.fold(at / 5 % before.sheet.creases.size), :unfold, :go_through] {
+      var after = copy before
+      after.make(move) catch _ { continue }
+      for paper in of_move(before, move, after) { check_moon_mark(paper, moon) }
+    }
+
+    for paper in turning_over(before, before.surface) { check_moon_mark(paper, moon) }
+  }
+}
+
+fn check_moon_mark(paper: Picture, moon: Moon) {
+  var frame = Frame.new((paper.columns, paper.rows))
+  board.draw_moving(edit frame, paper, moon)
+  marks = scenes.Marks.of(frame)
+  for offset, char in "(☾{moon.height})".char_list() {
+    (column, row) = (moon.place.x * cell_columns + offset, moon.place.y * cell_rows)
+    expected = if paper.get(column, row) is some(glyph) and glyph.is_bold {
+      glyph.char
+    } else {
+      char
+    }
+
+    expect marks.at(column, row).char == expected
   }
 }
