@@ -100,7 +100,7 @@ fn draw_traveler(edit paper: Picture, traveler: Journey) {
         char,
         ink: art.chalk,
         paper: ground,
-        is_bold: true,
+        is_traveler: true,
       })
     }
   }
@@ -111,14 +111,13 @@ pub fn draw(edit frame: Frame, traveler: Journey, surface: Surface, moon: Moon) 
   paper = paper_picture(traveler, surface)
   origin = paint_centered(edit frame, paper)
   label_creases(edit frame, origin, traveler, surface)
-  would_hide_her = surface == traveler.surface and traveler.on_desk(traveler.place()) == moon.place
-  if not would_hide_her { mark_moon(edit frame, origin, moon) }
+  mark_moon(edit frame, origin, paper, moon)
 }
 
 // Draws one picture of the paper in motion.
 pub fn draw_moving(edit frame: Frame, paper: Picture, moon: Moon) {
   origin = paint_centered(edit frame, paper)
-  mark_moon(edit frame, origin, moon)
+  mark_moon(edit frame, origin, paper, moon)
 }
 
 // Returns the column and row of the paper's corner.
@@ -139,9 +138,13 @@ fn label_creases(edit frame: Frame, origin: (Int, Int), traveler: Journey, surfa
   }
 }
 
-// The mark takes only the upper half of its cell, so that the ground below still shows.
-fn mark_moon(edit frame: Frame, origin: (Int, Int), moon: Moon) {
+// The mark takes only the upper half of its cell, so that the ground below still shows, and it
+// never hides the traveler.
+fn mark_moon(edit frame: Frame, origin: (Int, Int), paper: Picture, moon: Moon) {
   (column, row) = corner(moon.place)
   style = Style { color: art.night.color(), background: art.moonlight.color(), bold: true }
-  frame.put(origin.0 + column, origin.1 + row, "(☾{moon.height})", style)
+  for offset, char in "(☾{moon.height})".char_list() {
+    if paper.get(column + offset, row) is some(glyph) and glyph.is_traveler { continue }
+    frame.put(origin.0 + column + offset, origin.1 + row, "{char}", style)
+  }
 }

@@ -25,7 +25,7 @@ pub data Glyph {
   char: Char,
   ink: Rgb,
   paper: Rgb,
-  is_bold: Bool = false,
+  is_traveler: Bool = false,
   is_underlined: Bool = false,
 }
 
@@ -56,7 +56,7 @@ pub fn Picture.paint(self, edit frame: Frame, left: Int, top: Int) {
     style = Style {
       color: glyph.ink.color(),
       background: glyph.paper.color(),
-      bold: glyph.is_bold,
+      bold: glyph.is_traveler,
       underline: glyph.is_underlined,
     }
 
