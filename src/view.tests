@@ -159,7 +159,11 @@ test "each refusal says what's in the way" {
   (keys, words) = each(
     ("aa", "The paper ends there."),
     ("bss32d4s", "That's 3 layers up, and she can climb only 2."),
+    ("wwa", "She can't cross the forest."),
+    ("bddd", "She can't cross the mountain."),
+    ("nnnnnddddd", "She can't cross the wall."),
     ("2", "This map has no such crease."),
+    ("9", "This map has no such crease."),
     ("11", "That crease is already folded."),
     ("u", "The paper is already flat."),
     ("p", "She has no punch to use."),
@@ -266,4 +270,45 @@ test "she is out of sight exactly when the screen says that this is the other si
 test "she keeps her head when she folds from below the moon" {
   screen = screen_after("bbssssddddd1")
   expect screen.contains(art.traveler[0]) and not screen.contains("☾")
+}
+
+test "the title and the row of moons follow the maps, in whatever order they're won" {
+  var player = Player.new()
+  for number in reverse 0..levels.size {
+    _ = player.press("b{levels[number].solution().map(key_for).join("")}")
+    screen = player.state.screen()
+    expect screen.text().contains(" {number + 1}. {levels[number].title}")
+    expect screen.text().contains("all 10 moons") == (number == 0)
+
+    marks = Marks.of(screen)
+    for other in 0..levels.size {
+      mark = marks.at(57 + 2 * other, 0)
+      expect mark.char == if other >= number { '●' } else { '○' }
+      expect mark.style.underline == (other == number)
+    }
+  }
+}
+
+test "the screen has the whole panel, for her journey as it is now" {
+  for state in along_route(each(0..levels.size)) {
+    var strip = blank((panel.columns, 18))
+    panel.draw(edit strip, state.traveler, state.level().moon)
+    (expected, marks) = (Marks.of(strip), Marks.of(state.screen()))
+    for row in 0..strip.rows {
+      for column in 0..strip.columns {
+        expect marks.at(53 + column, 1 + row) == expected.at(column, row)
+      }
+    }
+  }
+}
+
+test "the moon's mark stays where it is while the paper turns" {
+  var state = copy along_route(each(0..levels.size))[0]
+  (sheet, moon) = (state.traveler.sheet, state.level().moon.place)
+  (column, row) = (27 - 2 * sheet.width + 4 * moon.x, 10 - sheet.height + 2 * moon.y)
+  state.peek()
+  for _ in 0..=state.frames.size {
+    expect Marks.of(state.screen()).at(column, row).char == '☾'
+    state.next_frame()
+  }
 }
