@@ -312,3 +312,36 @@ test "the moon's mark stays where it is while the paper turns" {
     state.next_frame()
   }
 }
+
+test "the tour makes one move at a time, and says how to stop it" {
+  var player = Player.new()
+  _ = player.press("?")
+  var seen: List<journey.Journey> = [player.state.traveler]
+  for _ in 0..200 {
+    screen = player.wait(motion.frame_time)
+    expect screen.contains("Press any key to take over") != screen.contains("She reaches up")
+    seen.push(player.state.traveler)
+  }
+
+  seen.dedup()
+  expect seen == along_route(0).map(state => state.traveler)
+}
+
+test "a motion's frames are shown in order" {
+  var player = Player.new()
+  _ = player.press(each("1", "\t"))
+  for frame in copy player.state.frames {
+    expect player.state.frames.first() == frame
+    _ = player.wait(motion.frame_time)
+  }
+
+  expect player.state.frames.is_empty()
+}
+
+test "undo and restart clear away a refusal, a motion or a look at the other side" {
+  expect screen_after(each("u", "1", "\t") + each("z", "r")) == screen_after("")
+}
+
+test "a refusal doesn't come back after a look at the other side" {
+  expect not screen_after("u\t\t").contains("already flat")
+}
