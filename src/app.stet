@@ -46,6 +46,11 @@ pub fn App.play(edit self, move: Move) {
     @traveler == old @traveler and @earlier == old @earlier
   }
 
+  claim if is_heeded {
+    (@refusal is none) == rules.is_allowed(old @traveler, move)
+      and if @refusal is some(reason) { rules.is_refused_for(old @traveler, move, reason) }
+  }
+
   claim @level_number == old @level_number and not @is_peeking
   claim every number: Size {
     @finished.has(number)

@@ -90,6 +90,7 @@ pub fn Journey.on_desk(self, place: Place) -> Place { @sheet.turned_place(place,
 pub fn Journey.make(edit self, move: Move) {
   claim succeeds == rules.is_allowed(old self, move)
   claim if fails { self == old self }
+  claim if fails Refusal(reason) { rules.is_refused_for(old self, move, reason) }
   claim if succeeds { rules.has_taken_effect(old self, move, self) }
   claim rules.changes_nothing_else(old self, move, self)
 

@@ -1,9 +1,9 @@
 // When each move is allowed, and all that it does. `Journey.make` is proved to keep to this.
 // It calls none of the helpers that the moves use, so that a slip in one of those can't hide.
 import ./geometry { Direction, Line, Place, are_opposite }
-import ./journey { Journey, Move }
+import ./journey { Journey, Move, Refusal }
 import ./layout { is_exposed, is_folded, layers_at }
-import ./sheet { lies_along }
+import ./sheet { Terrain, is_bent_at, lies_along }
 
 pub spec fn is_allowed(journey: Journey, move: Move) -> Bool {
   match move {
@@ -22,6 +22,56 @@ pub spec fn is_allowed(journey: Journey, move: Move) -> Bool {
     :unfold => journey.layout.origin is not none
     :punch => journey.punches_left > 0 and not is_at_open_hole(journey)
     :go_through => is_at_open_hole(journey)
+  }
+}
+
+// The reason is a true one for this move. If there are several, any of them will do.
+pub spec fn is_refused_for(journey: Journey, move: Move, reason: Refusal) -> Bool {
+  match move {
+    :walk(direction) => stops_step(journey, direction, reason)
+    :fold(crease) => stops_fold(journey, crease, reason)
+    :unfold => reason is :already_flat
+    :punch => (reason is :no_punches_left and journey.punches_left == 0)
+      or (reason is :already_pierced and is_at_open_hole(journey))
+    :go_through => if journey.holes[journey.cell] {
+      reason is :hole_is_closed
+    } else {
+      reason is :no_hole
+    }
+  }
+}
+
+spec fn stops_step(journey: Journey, direction: Direction, reason: Refusal) -> Bool {
+  poses = journey.layout.poses
+  match reason {
+    :edge => every pose in poses { not is_ahead(journey, direction, pose.place) }
+    :blocked(terrain) => any cell in 0..poses.size {
+      is_ahead(journey, direction, poses[cell].place)
+        and is_exposed(poses, cell, journey.surface)
+        and not is_open_ground(journey, cell)
+        and terrain == print_showing(journey, cell)
+    }
+    :too_steep(layers) => layers > 2 and any pose in poses {
+      is_ahead(journey, direction, pose.place)
+        and layers_at(poses, pose.place) == layers_under_her(journey) + layers
+    }
+    else => false
+  }
+}
+
+spec fn stops_fold(journey: Journey, crease: Size, reason: Refusal) -> Bool {
+  marked = journey.sheet.creases.get(crease) else return reason is :no_such_crease
+  match reason {
+    :already_folded => is_bent_at(journey.layout, marked)
+    :would_cover => any line: Line {
+      lies_along(journey.layout, marked, line) and would_cover_her(journey, line)
+    }
+    :too_thick(layers) => layers > journey.max_layers and any line: Line {
+      lies_along(journey.layout, marked, line) and any pose in journey.layout.poses {
+        layout.layers_once_folded(journey.layout.poses, line, pose.place) == layers
+      }
+    }
+    else => false
   }
 }
 
@@ -82,12 +132,17 @@ spec fn shows_front(journey: Journey, cell: Int) -> Bool {
   (journey.layout.poses[cell].side_up is :front) == (journey.surface is :top)
 }
 
-pub spec fn is_open_ground(journey: Journey, cell: Int) -> Bool {
+spec fn print_showing(journey: Journey, cell: Int) -> Terrain {
   require 0 <= cell < journey.layout.poses.size
 
   print = journey.sheet.prints[cell]
-  terrain = if shows_front(journey, cell) { print.front } else { print.back }
-  journey.holes[cell] or not (terrain is :water | :forest | :mountain | :wall)
+  if shows_front(journey, cell) { print.front } else { print.back }
+}
+
+pub spec fn is_open_ground(journey: Journey, cell: Int) -> Bool {
+  require 0 <= cell < journey.layout.poses.size
+
+  journey.holes[cell] or not (print_showing(journey, cell) is :water | :forest | :mountain | :wall)
 }
 
 // Some paper lies straight across the line from her.
