@@ -2,7 +2,7 @@
 import ./atlas { levels }
 import ./geometry { Surface }
 import ./journey { Journey, Move, Refusal }
-import ./level { Level }
+import ./level { Level, is_start_of }
 import ./motion
 import ./picture { Picture }
 import ./rules
@@ -28,8 +28,27 @@ pub type App {
   claim every before in @earlier { before.max_layers == @traveler.max_layers }
   // Only the player's own move earns a moon, and nothing takes one away.
   claim every method except [play] { identical(@finished, old @finished) }
+  // Looking, and the passing of a motion, change nothing in the game.
+  claim every method except [
+    play,
+    make,
+    start_tour,
+    continue_tour,
+    undo,
+    restart,
+    next_level,
+    previous_level,
+    open,
+  ] {
+    @traveler == old @traveler and @earlier == old @earlier and @level_number == old @level_number
+  }
 
-pub fn App.new() -> App { App { level_number: 0, traveler: levels[0].begin() } }
+pub fn App.new() -> App {
+  claim result.level_number == 0 and is_start_of(result.traveler, levels[0])
+  claim result.finished.is_empty()
+
+  App { level_number: 0, traveler: levels[0].begin() }
+}
 
 pub fn App.level(self) -> read Level { levels[@level_number] }
 
@@ -122,6 +141,9 @@ pub fn App.undo(edit self) {
 
 // This can be undone too, in case the key was pressed by mistake.
 pub fn App.restart(edit self) {
+  claim @level_number == old @level_number and is_start_of(@traveler, levels[@level_number])
+  claim @earlier == old @earlier + [old @traveler]
+
   @settle()
   fresh = @level().begin()
   @earlier.push(replace(edit @traveler, fresh))
@@ -132,5 +154,8 @@ pub fn App.next_level(edit self) { @open((@level_number + 1) % levels.size) }
 pub fn App.previous_level(edit self) { @open((@level_number - 1).floor_mod(levels.size)) }
 
 fn App.open(edit self, level_number: Size) {
+  claim @level_number == level_number and is_start_of(@traveler, levels[level_number])
+  claim @earlier.is_empty()
+
   self = App { level_number, traveler: levels[level_number].begin(), finished: @finished }
 }

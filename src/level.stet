@@ -30,7 +30,18 @@ pub data Level {
   route: Text,
 }
 
+// She is where the map starts her, on the front of flat, whole paper, with all of its punches.
+pub spec fn is_start_of(traveler: Journey, map: Level) -> Bool {
+  traveler.layout.origin is none
+    and traveler.layout.poses[traveler.cell].place == map.start
+    and traveler.surface == :top
+    and not traveler.holes.has(true)
+    and traveler.punches_left == map.punches
+}
+
 pub fn Level.begin(self) -> Journey {
+  claim is_start_of(result, self)
+
   paper = Sheet.from_drawing(@drawing, @creases) catch e { panic("{@title} is misdrawn: {e}") }
   Journey.new(paper, @start, @max_layers, @punches)
 }
