@@ -6,6 +6,9 @@ SPEC.md is a short brief. These are the readings that the game takes.
 - **What kind of passage is a hole?** Two kinds. It removes what was printed on both sides of its cell, so it opens a wall, and she can go through it to the other side of the paper.
 - **What if she is on a flap when it's unfolded?** She is drawn on it, so she goes with it. Whenever that or a hole would leave her face down, the whole paper is turned over, so she is always on top.
 - **Must every layer be marked where it bends?** No. One marked crease is enough, and all the layers that lie across it fold with it.
+- **Must a map be won the way that its hint says?** No. Maps 6 and 8 are about punching through walls, but each can be won sooner by going through a hole to the back: `dd1du2p_ss` and `dddp_23dssauu3aa`, where `_` is Space. Closing those ways would take redrawing the two maps.
+- **Does finishing a way that was shown earn the moon?** Yes. Only the last move has to be the player's, so it's enough to watch, undo once and repeat that move. The alternative is to earn nothing until a restart.
+- **Do keys work while the window is too small to show the map?** Yes, all of them, so `n` there still forgets the attempt. The alternative is to heed only `q`.
 
 ## Rules that must always hold
 1. A fold puts every cell exactly where real paper would: the flap lands mirrored, other side up, on top and in reverse order, and nothing else moves.
@@ -26,3 +29,4 @@ SPEC.md is a short brief. These are the readings that the game takes.
 - Every map is open from the start. Leaving one forgets the attempt, but not that its moon was reached.
 - Watching the way restarts the map, and doesn't count as reaching its moon. Undo goes back through it, and through a restart.
 - While the other side is shown, a move only turns the paper back.
+- The moon's mark never hides her, even while the paper moves.

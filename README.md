@@ -5,7 +5,7 @@ A puzzle game for the terminal. A traveler drawn on a paper map wants to reach t
     stet build
     tmp/main
 
-It needs a terminal of at least 80 by 24, and looks best in color. It saves nothing.
+It needs a terminal of at least 80 by 24, and looks best with 256 colors or more. With no color the board can still be played, but the side view and the little sheets can't be read. It saves nothing.
 
 | Key | |
 |-|-|
@@ -26,23 +26,25 @@ The front of the paper is cream and its back is lilac. A digit in a cell's corne
 These hold for any sheet, after any moves. src/rules.stet says exactly when each move is allowed, and what it does.
 - A fold mirrors the flap across its line, turns each of its cells over, and lays them on her side of the rest in reverse order. No other cell moves, none is lost, no two share a layer in one place, and the paper never tears.
 - That line is where the chosen crease lies now, wherever earlier folds have carried it. A fold at an open crease is refused exactly when it would cover her or make a stack thicker than the paper takes.
-- The last fold can always be unfolded, and that puts every cell back as it was before it, whatever she did in between.
+- The last fold can always be unfolded, and that puts every cell back as it was before it, whatever she did in between. Holes stay, and if she was on the flap, the whole paper is then turned over.
 - A punch pierces every cell stacked where she stands, and no other. It's allowed exactly when she has one left and it would pierce something new. No other move changes a hole or spends a punch.
 - A step is allowed exactly when the next square shows open ground or a hole, at most two layers up. She can go through a hole exactly when every layer there is pierced. No move lifts her more than two layers.
 - She is never covered, and never stands on water, forest, mountain or wall.
 - No stack is ever thicker than the map allows, and folded paper never lies outside the flat sheet's outline. No move changes the sheet or its limit of layers.
-- A refused move changes neither her nor the paper.
+- A refused move changes neither her nor the paper, and the reason for refusing it is a true one.
 - The moon is reached exactly when she is right below it on at least its number of layers, whichever side is up. The player's moves then do nothing, as they do while the other side is shown. At any other time they follow the rules above.
 - A moon is earned exactly when the player's own move reaches it, and is never taken away. Undo, straight after a move, puts her and the paper back as they were.
+- The game begins with no moons. At the beginning and after a restart, she is at the map's starting place, on flat paper with no holes, and has all of its punches. A restart can be undone.
+- Looking at the other side, or a frame of an animation, changes neither her, the paper nor what can be undone.
 
-The proofs begin with a sheet that has been read and a move that has been chosen, and they end with the game's state. They don't cover what's drawn, and they don't rule out a panic.
+The proofs begin with a sheet that has been read and a move that has been chosen, and they end with the game's state. They don't cover what's drawn. They rule out a panic only in the moves themselves, and leave out a fold's arithmetic, which would overflow with 40 folds closed at once.
 
 ## What's only tested
-- Reading a map's drawing, and starting with that map's sheet, place and punches.
-- Which reason a refusal gives. Each map's route and long random games are compared, move by move, with a plain model of piled paper.
+- Reading a map's drawing, and playing on that map's sheet.
+- Which reason a refusal gives when several are true. Each map's route and long random games are compared, move by move, with a plain model of piled paper.
 - The board from both sides, the side view, the little sheets and the panel's words. They're compared with that model too, and the drawings' colors with them.
 - Each map's moon can be reached, and a map that gives a punch can't be won without it.
-- The keys, the messages, the animations, restarting, changing maps and watching the way.
+- The keys, the messages, the animations, changing maps and watching the way.
 
 ## What's checked at run time
 A map has to be well drawn, take at least one layer, and start her on open ground. Indexes and arithmetic that the compiler can't prove safe are checked too.
