@@ -345,3 +345,8 @@ test "undo and restart clear away a refusal, a motion or a look at the other sid
 test "a refusal doesn't come back after a look at the other side" {
   expect not screen_after("u\t\t").contains("already flat")
 }
+
+test "a hole that pierces no wall is no shortcut on map 6 or map 8" {
+  keys = each("nnnnndd1du2p ss", "nnnnnddp 1au2ss", "nnnnnnndddp 23dssauu3aa")
+  expect not screen_after(keys).contains("She reaches up")
+}
