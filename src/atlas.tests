@@ -37,9 +37,17 @@ test "the moon stays where it is when the paper is turned over" {
   expect Moon { place: Place { x: 10, y: 1 }, height: 1 }.is_reached_by(traveler)
 }
 
-// Tells apart all the states of a journey that has no holes.
-fn state_name(traveler: Journey) -> Text {
-  var name = "{traveler.cell} {traveler.surface}", layout = traveler.layout
+// A state of the game, and whether she has stood in a pierced wall on her way to it.
+data Position { traveler: Journey, has_stood_in_wall: Bool = false }
+
+// Tells apart all the positions on one map.
+fn Position.name(self) -> Text {
+  var name = "{@traveler.cell} {@traveler.surface} {@has_stood_in_wall} {@traveler.punches_left}"
+  for cell, is_pierced in @traveler.holes {
+    if is_pierced { name.add(" {cell}") }
+  }
+
+  var layout = @traveler.layout
   while layout.origin is some(origin) {
     name.add(" {origin.fold}")
     layout = origin.before
@@ -48,28 +56,59 @@ fn state_name(traveler: Journey) -> Text {
   name
 }
 
-// Tries everything that she can do by walking, folding and unfolding.
-fn is_solvable_without_punching(map: Level) -> Bool {
+fn stands_in_wall(traveler: Journey) -> Bool {
+  traveler.sheet.terrain(traveler.cell, traveler.side_showing(traveler.cell)) is :wall
+}
+
+fn pierced_walls(traveler: Journey) -> Int {
+  var count = 0
+  for cell, print in traveler.sheet.prints {
+    if traveler.holes[cell] and (print.front is :wall or print.back is :wall) { count += 1 }
+  }
+
+  count
+}
+
+// Tries everything that she can do, and returns each position in which she is at the moon.
+fn every_win(map: Level) -> List<Position> {
   moves = Direction.all.map(direction => Move.walk(direction))
     + List.filled_by(map.creases.size, crease => Move.fold(crease))
-    + [Move.unfold]
-  var pending: List<Journey> = [map.begin()], seen = Set<Text>()
-  while pending.pop() is some(traveler) {
-    if map.moon.is_reached_by(traveler) { return true }
+    + [Move.unfold, :punch, :go_through]
+  var pending: List<Position> = [Position { traveler: map.begin() }]
+  var seen = Set<Text>(), wins = List<Position>()
+  while pending.pop() is some(position) {
+    if map.moon.is_reached_by(position.traveler) {
+      wins.push(position)
+      continue
+    }
+
     for move in moves {
-      var next = traveler
-      next.make(move) catch _ { continue }
-      name = state_name(next)
+      var next = position
+      next.traveler.make(move) catch _ { continue }
+      if stands_in_wall(next.traveler) { next.has_stood_in_wall = true }
+      name = next.name()
       if seen.has(name) { continue }
       seen.add(name)
       pending.push(next)
     }
   }
 
-  false
+  wins
 }
 
 test "a map comes with a punch only if it needs one" {
   map = levels[each(0..levels.size)]
-  expect is_solvable_without_punching(map) == (map.punches == 0)
+  expect every_win(Level { ..map, punches: 0 }).is_empty() == (map.punches > 0)
+}
+
+test "no way to the moon on map 6 or map 8 gets around its walls" {
+  set_time_limit(120s)  // Each map has over ten thousand positions.
+  (number, walls) = each((6, 2), (8, 4))
+  map = levels[number - 1]
+  wins = every_win(map)
+  expect map.punches == 1 and not wins.is_empty()
+  for win in wins {
+    expect pierced_walls(win.traveler) >= walls
+    expect win.has_stood_in_wall
+  }
 }
