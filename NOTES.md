@@ -6,7 +6,6 @@ SPEC.md is a short brief. These are the readings that the game takes.
 - **What kind of passage is a hole?** Two kinds. It removes what was printed on both sides of its cell, so it opens a wall, and she can go through it to the other side of the paper.
 - **What if she is on a flap when it's unfolded?** She is drawn on it, so she goes with it. Whenever that or a hole would leave her face down, the whole paper is turned over, so she is always on top.
 - **Must every layer be marked where it bends?** No. One marked crease is enough, and all the layers that lie across it fold with it.
-- **Must a map be won the way that its hint says?** No. Maps 6 and 8 are about punching through walls, but each can be won sooner by going through a hole to the back: `dd1du2p_ss` and `dddp_23dssauu3aa`, where `_` is Space. Closing those ways would take redrawing the two maps.
 - **Does finishing a way that was shown earn the moon?** Yes. Only the last move has to be the player's, so it's enough to watch, undo once and repeat that move. The alternative is to earn nothing until a restart.
 - **Do keys work while the window is too small to show the map?** Yes, all of them, so `n` there still forgets the attempt. The alternative is to heed only `q`.
 
@@ -19,6 +18,7 @@ SPEC.md is a short brief. These are the readings that the game takes.
 6. The moon can be reached on every map, and only from a tall enough stack right below it.
 7. Folded paper never lies outside the flat sheet's outline, since only that much is drawn.
 8. No move changes the sheet or its limit of layers, and only a punch makes a hole or spends a punch.
+9. No way to the moon on map 6 or map 8 gets around its walls. Every way pierces at least two on map 6, and four on map 8, with its one punch, and has her stand in at least one, wall side up.
 
 ## Other rules
 - Only the last fold can be unfolded.

@@ -106,20 +106,21 @@ pub const levels: List<Level> = [
     hint: "Press p to punch through every layer beneath her. A hole takes away whatever was"
       + " printed there, even a wall.",
     drawing: """
-      TT..,##..#^^ ..,.^^^~~~~~
-      T.....#.##.^ .T..^^~~~,.~
-      ..,...#..#., ....^^~~...~
-      .....##,.#.. ,..T^^^~~.~~
-      .~~...#.##.. ..TT^^^^~~~~
-      ~~~,..##.#.T .,^^^^^^^~~~
-      ~~....##.#TT ..^^^^^^^^~~
+      ^^.,......TT TT..,.~~T..^
+      ^....~~..,.. T....~~~.,..
+      ..########## ..,T~~~~...T
+      ,.#..,~~~~~~ ~~~~~~~T,.^^
+      ..#..####### ~~~~~~~..^^^
+      ..#.,#..,..T ~~~~~~~T..^^
+      ~.#..#,...,. ~~~~~~~~T^^^
+      ~~#T.#TT..TT ~T.,~~~~~^^^
       """,
-    creases: [down(8), across(5)],
-    start: Place { x: 1, y: 2 },
-    moon: Moon { place: Place { x: 11, y: 4 }, height: 2 },
+    creases: [down(4), across(7)],
+    start: Place { x: 10, y: 1 },
+    moon: Moon { place: Place { x: 9, y: 6 }, height: 2 },
     max_layers: 4,
     punches: 1,
-    route: "ee1eeepwwwueeeeeeee2ss",
+    route: "ww1wwswswssepwnnneneeeunwwwwswwwsssseeeeeeee2s",
   },
   Level {
     title: "Down the Well",
@@ -149,10 +150,10 @@ pub const levels: List<Level> = [
       T...,.#..#T~ ...,~~~~~~TT
       ..,...#,.#.~ T^.T~~~~~~~T
       .....##.##,~ ^^.^~~~T^~~~
-      .TT...#..#.~ ^^,^~~~TT~~~
+      TTT...#..#.~ ^^,^~~~TT~~~
       TTTT.#####.~ ^^^^~~~~~~~~
       ##########.~ ~~~~~~~~~TTT
-      ..,...#.,#.~ ~~~~~~~~~T,.
+      ~~,...#.,#.~ ~~~~~~~~~T,.
       TTTTT#####T~ ~~~~~~~~~TTT
       """,
     creases: [down(8), across(5), down(2)],

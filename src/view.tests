@@ -161,7 +161,7 @@ test "each refusal says what's in the way" {
     ("bss32d4s", "That's 3 layers up, and she can climb only 2."),
     ("wwa", "She can't cross the forest."),
     ("bddd", "She can't cross the mountain."),
-    ("nnnnnddddd", "She can't cross the wall."),
+    ("nnnnns", "She can't cross the wall."),
     ("2", "This map has no such crease."),
     ("9", "This map has no such crease."),
     ("11", "That crease is already folded."),
