@@ -350,3 +350,40 @@ test "a hole that pierces no wall is no shortcut on map 6 or map 8" {
   keys = each("nnnnndd1du2p ss", "nnnnnddp 1au2ss", "nnnnnnndddp 23dssauu3aa")
   expect not screen_after(keys).contains("She reaches up")
 }
+
+// Asks for the way, and waits until she is at the moon.
+fn Player.watch(edit self) -> Text {
+  _ = @press("?")
+  while not @state.tour.is_empty() { _ = @wait(tour_pace) }
+  expect @state.is_at_moon()
+  @press("")
+}
+
+const shown_line = "That way was shown. Press r to earn this moon, or Enter for the next map."
+
+test "finishing a way that was shown earns nothing, until a restart" {
+  var player = Player.new()
+  _ = player.watch()
+  shown = player.press("zs")
+  expect shown.contains("She reaches up") and not shown.contains("●")
+  expect shown.contains(shown_line)
+  expect player.press("rwwdd1dds").contains("● ○")
+
+  again = player.watch()
+  expect again.contains("● ○") and again.contains("Press Enter for the next map.")
+}
+
+test "undoing a restart brings back a shown attempt as shown" {
+  var player = Player.new()
+  _ = player.watch()
+  screen = player.press("rzzs")
+  expect screen.contains("She reaches up") and not screen.contains("●")
+}
+
+test "an attempt is the player's own once every shown move is undone" {
+  (before, after) = each(("", "zzzzzzzzwwdd1dds"), ("wwdd1dd", "zzzzzzzzzs"))
+  var player = Player.new()
+  _ = player.press(before)
+  _ = player.watch()
+  expect player.press(after).contains("● ○")
+}
