@@ -6,7 +6,6 @@ SPEC.md is a short brief. These are the readings that the game takes.
 - **What kind of passage is a hole?** Two kinds. It removes what was printed on both sides of its cell, so it opens a wall, and she can go through it to the other side of the paper.
 - **What if she is on a flap when it's unfolded?** She is drawn on it, so she goes with it. Whenever that or a hole would leave her face down, the whole paper is turned over, so she is always on top.
 - **Must every layer be marked where it bends?** No. One marked crease is enough, and all the layers that lie across it fold with it.
-- **Does finishing a way that was shown earn the moon?** Yes. Only the last move has to be the player's, so it's enough to watch, undo once and repeat that move. The alternative is to earn nothing until a restart.
 - **Do keys work while the window is too small to show the map?** Yes, all of them, so `n` there still forgets the attempt. The alternative is to heed only `q`.
 
 ## Rules that must always hold
@@ -19,6 +18,7 @@ SPEC.md is a short brief. These are the readings that the game takes.
 7. Folded paper never lies outside the flat sheet's outline, since only that much is drawn.
 8. No move changes the sheet or its limit of layers, and only a punch makes a hole or spends a punch.
 9. No way to the moon on map 6 or map 8 gets around its walls. Every way pierces at least two on map 6, and four on map 8, with its one punch, and has her stand in at least one, wall side up.
+10. A moon is earned exactly when she reaches it by an attempt whose every move was the player's own, and it's never taken away.
 
 ## Other rules
 - Only the last fold can be unfolded.
@@ -26,7 +26,9 @@ SPEC.md is a short brief. These are the readings that the game takes.
 - Each map gives a number of punches. A punch that would pierce nothing new is refused, and isn't spent.
 - The paper turns over like a page, about the middle of the flat sheet. The moon stays where it is, and can be reached from either side.
 - Once she is at the moon she stays there, until an undo, a restart or another map.
-- Every map is open from the start. Leaving one forgets the attempt, but not that its moon was reached.
-- Watching the way restarts the map, and doesn't count as reaching its moon. Undo goes back through it, and through a restart.
+- Every map is open from the start. Leaving one forgets the attempt, but not that its moon was earned.
+- Watching the way restarts the map. Undo goes back through it, and through a restart.
+- An attempt earns nothing while it includes a move that was shown. It's the player's own again after a restart, or once every shown move is undone. Undoing a restart brings back the earlier attempt as it was, shown or the player's own.
+- At a moon that hasn't been earned, the screen says that the way was shown, and how to earn it.
 - While the other side is shown, a move only turns the paper back.
 - The moon's mark never hides her, even while the paper moves.

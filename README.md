@@ -33,7 +33,8 @@ These hold for any sheet, after any moves. src/rules.stet says exactly when each
 - No stack is ever thicker than the map allows, and folded paper never lies outside the flat sheet's outline. No move changes the sheet or its limit of layers.
 - A refused move changes neither her nor the paper, and the reason for refusing it is a true one.
 - The moon is reached exactly when she is right below it on at least its number of layers, whichever side is up. The player's moves then do nothing, as they do while the other side is shown. At any other time they follow the rules above.
-- A moon is earned exactly when the player's own move reaches it, and is never taken away. Undo, straight after a move, puts her and the paper back as they were.
+- A moon is earned exactly when the player's own move reaches it, in an attempt that includes no move that was shown. It's never taken away.
+- Undo takes back the last move or restart. It puts her and the paper back as they were, and the attempt is again shown or the player's own, as it was then.
 - The game begins with no moons. At the beginning and after a restart, she is at the map's starting place, on flat paper with no holes, and has all of its punches. A restart can be undone.
 - Looking at the other side, or a frame of an animation, changes neither her, the paper nor what can be undone.
 

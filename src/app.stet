@@ -7,12 +7,17 @@ import ./motion
 import ./picture { Picture }
 import ./rules
 
+type Cause = own_move | shown_move | restart
+
+// Something that can be undone.
+data Change { before: Journey, cause: Cause }
+
 pub type App {
   pub readonly level_number: Size,
   pub readonly traveler: Journey,
   // Why the last move wasn't made.
   pub readonly refusal: Refusal? = none,
-  // The maps whose moon she has reached.
+  // The maps whose moon has been earned.
   pub readonly finished: Set<Size> = Set(),
   // What's left to show of the paper's last motion. The move itself has already been made.
   pub readonly frames: List<Picture> = [],
@@ -20,12 +25,12 @@ pub type App {
   pub readonly is_peeking: Bool = false,
   // The rest of the way to the moon, while it's being shown.
   pub readonly tour: List<Move> = [],
-  earlier: List<Journey> = [],
+  earlier: List<Change> = [],
 }
   claim @level_number < levels.size
   // The paper takes as many layers as its map says, even after an undo.
   claim @traveler.max_layers == levels[@level_number].max_layers
-  claim every before in @earlier { before.max_layers == @traveler.max_layers }
+  claim every change in @earlier { change.before.max_layers == @traveler.max_layers }
   // Only the player's own move earns a moon, and nothing takes one away.
   claim every method except [play] { identical(@finished, old @finished) }
   // Looking, and the passing of a motion, change nothing in the game.
@@ -54,13 +59,24 @@ pub fn App.level(self) -> read Level { levels[@level_number] }
 
 pub fn App.is_at_moon(self) -> Bool { @level().moon.is_reached_by(@traveler) }
 
+// The attempt is the moves since the last restart.
+fn App.is_own_attempt(self) -> Bool {
+  claim result == every at, change in @earlier {
+    if change.cause is :shown_move {
+      any later in at + 1..@earlier.size { @earlier[later].cause is :restart }
+    }
+  }
+
+  @earlier.last_where(change => change.cause != :own_move)?.cause != :shown_move
+}
+
 // Makes a move that the player chose.
 pub fn App.play(edit self, move: Move) {
   spec is_heeded = not (old @is_peeking) and not (old self).is_at_moon()
   claim if is_heeded and rules.is_allowed(old @traveler, move) {
     rules.has_taken_effect(old @traveler, move, @traveler)
       and rules.changes_nothing_else(old @traveler, move, @traveler)
-      and @earlier == old @earlier + [old @traveler]
+      and @earlier == old @earlier + [Change { before: old @traveler, cause: :own_move }]
   } else {
     @traveler == old @traveler and @earlier == old @earlier
   }
@@ -73,17 +89,18 @@ pub fn App.play(edit self, move: Move) {
   claim @level_number == old @level_number and not @is_peeking
   claim every number: Size {
     @finished.has(number)
-      == ((old @finished).has(number) or (is_heeded and number == @level_number and @is_at_moon()))
+      == ((old @finished).has(number)
+        or (is_heeded and number == @level_number and @is_at_moon() and @is_own_attempt()))
   }
 
   if @is_peeking { return @peek() }
   if @is_at_moon() { return }
 
-  @make(move)
-  if @is_at_moon() { @finished.add(@level_number) }
+  @make(move, :own_move)
+  if @is_at_moon() and @is_own_attempt() { @finished.add(@level_number) }
 }
 
-fn App.make(edit self, move: Move) {
+fn App.make(edit self, move: Move, cause: Cause) {
   before = copy @traveler
   @settle()
   @traveler.make(move) catch reason {
@@ -92,16 +109,22 @@ fn App.make(edit self, move: Move) {
   }
 
   @frames = motion.of_move(before, move, @traveler)
-  @earlier.push(before)
+  @earlier.push(Change { before, cause })
 }
 
 pub fn App.start_tour(edit self) {
+  claim @earlier == old @earlier + [Change { before: old @traveler, cause: :restart }]
+
   @restart()
   @tour = @level().solution()
 }
 
 pub fn App.continue_tour(edit self) {
-  if not @tour.is_empty() { @make(@tour.remove(0)) }
+  // The tour never moves her without leaving its mark on the attempt.
+  claim (@traveler == old @traveler and @earlier == old @earlier)
+    or @earlier == old @earlier + [Change { before: old @traveler, cause: :shown_move }]
+
+  if not @tour.is_empty() { @make(@tour.remove(0), :shown_move) }
 }
 
 pub fn App.stop_tour(edit self) { @tour.clear() }
@@ -132,21 +155,23 @@ pub fn App.undo(edit self) {
   claim if (old @earlier).is_empty() {
     @traveler == old @traveler and @earlier.is_empty()
   } else {
-    old @earlier == @earlier + [@traveler]
+    (old @earlier).last() is some(change)
+      and old @earlier == @earlier + [change]
+      and @traveler == change.before
   }
 
   @settle()
-  if @earlier.pop() is some(before) { @traveler = before }
+  if @earlier.pop() is some(change) { @traveler = change.before }
 }
 
 // This can be undone too, in case the key was pressed by mistake.
 pub fn App.restart(edit self) {
   claim @level_number == old @level_number and is_start_of(@traveler, levels[@level_number])
-  claim @earlier == old @earlier + [old @traveler]
+  claim @earlier == old @earlier + [Change { before: old @traveler, cause: :restart }]
 
   @settle()
   fresh = @level().begin()
-  @earlier.push(replace(edit @traveler, fresh))
+  @earlier.push(Change { before: replace(edit @traveler, fresh), cause: :restart })
 }
 
 pub fn App.next_level(edit self) { @open((@level_number + 1) % levels.size) }

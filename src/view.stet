@@ -119,8 +119,10 @@ fn draw_words(edit frame: Frame, state: App) {
     frame.put(2, 20, "She reaches up, and the moon is paper too.", writing(art.moonlight, true))
     next = if state.finished.size == levels.size {
       "That makes all {levels.size} moons. She folds the map away and sleeps."
-    } else {
+    } else if state.finished.has(state.level_number) {
       "Press Enter for the next map."
+    } else {
+      "That way was shown. Press r to earn this moon, or Enter for the next map."
     }
 
     frame.put(2, 21, next, writing(art.chalk))
