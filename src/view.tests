@@ -387,3 +387,24 @@ test "an attempt is the player's own once every shown move is undone" {
   _ = player.watch()
   expect player.press(after).contains("● ○")
 }
+
+test "keys do nothing while the window is too small" {
+  var player = Player.new()
+  before = player.press("ww")
+  player.session.resize((79, 24))
+  _ = player.press("ddn?")
+  player.session.resize((80, 24))
+  expect player.press("") == before
+  expect player.press("dd1dds").contains("● ○")
+}
+
+test "a way that's being shown waits while the window is too small" {
+  var player = Player.new()
+  _ = player.press("?")
+  before = player.wait(each(0s, 600ms, 1400ms))  // The last is in the middle of the fold.
+  player.session.resize((80, 23))
+  _ = player.wait(5s)
+  player.session.resize((80, 24))
+  expect player.press("") == before
+  expect player.wait(3s).contains(shown_line)
+}
