@@ -408,3 +408,32 @@ test "a way that's being shown waits while the window is too small" {
   expect player.press("") == before
   expect player.wait(3s).contains(shown_line)
 }
+
+// Each printable key but q, and then Tab, Enter, Backspace and the arrows.
+fn keys_but_quit() -> List<Text> {
+  List.filled_by(95, at => "{Char(' ' + u8(at))}").filter(key => key != "q")
+    + ["\t", "\r", "\x7f", "\x1b[A", "\x1b[B", "\x1b[C", "\x1b[D"]
+}
+
+test "while the map can't be shown, neither a key nor time changes anything, and q quits" {
+  var player = Player.new()
+  _ = player.press(each("", "ww", "u", "1", "\t", "?", "bp", "wwdd1dds"))
+  before = copy player.state
+  player.session.resize(each((79, 24), (80, 23), (200, 23), (79, 60), (1, 1), (0, 0)))
+  player.session.advance(each(0s, 1s))  // A timer may fall due just as the window shrinks.
+  for key in keys_but_quit() {
+    _ = player.press(key)
+    expect player.state == before and not player.session.has_quit()
+    player.session.advance(1s)
+  }
+
+  _ = player.press("q")
+  expect player.session.has_quit()
+}
+
+test "keys act as soon as the window is large enough" {
+  var player = Player.new((79, 23))
+  _ = player.press("")
+  player.session.resize(each((80, 24), (200, 60)))
+  expect player.press("wwdd1dds").contains("● ○")
+}
