@@ -6,7 +6,6 @@ SPEC.md is a short brief. These are the readings that the game takes.
 - **What kind of passage is a hole?** Two kinds. It removes what was printed on both sides of its cell, so it opens a wall, and she can go through it to the other side of the paper.
 - **What if she is on a flap when it's unfolded?** She is drawn on it, so she goes with it. Whenever that or a hole would leave her face down, the whole paper is turned over, so she is always on top.
 - **Must every layer be marked where it bends?** No. One marked crease is enough, and all the layers that lie across it fold with it.
-- **Do keys work while the window is too small to show the map?** Yes, all of them, so `n` there still forgets the attempt. The alternative is to heed only `q`.
 
 ## Rules that must always hold
 1. A fold puts every cell exactly where real paper would: the flap lands mirrored, other side up, on top and in reverse order, and nothing else moves.
@@ -19,6 +18,7 @@ SPEC.md is a short brief. These are the readings that the game takes.
 8. No move changes the sheet or its limit of layers, and only a punch makes a hole or spends a punch.
 9. No way to the moon on map 6 or map 8 gets around its walls. Every way pierces at least two on map 6, and four on map 8, with its one punch, and has her stand in at least one, wall side up.
 10. A moon is earned exactly when she reaches it by an attempt whose every move was the player's own, and it's never taken away.
+11. While the map can't be shown, nothing changes her, the paper, the map or what can be undone.
 
 ## Other rules
 - Only the last fold can be unfolded.
@@ -30,5 +30,6 @@ SPEC.md is a short brief. These are the readings that the game takes.
 - Watching the way restarts the map. Undo goes back through it, and through a restart.
 - An attempt earns nothing while it includes a move that was shown. It's the player's own again after a restart, or once every shown move is undone. Undoing a restart brings back the earlier attempt as it was, shown or the player's own.
 - At a moon that hasn't been earned, the screen says that the way was shown, and how to earn it.
+- Below 80 by 24, `q` is the only one of the game's keys that acts. A way that's being shown waits, as does a motion of the paper, and goes on when the map is back.
 - While the other side is shown, a move only turns the paper back.
 - The moon's mark never hides her, even while the paper moves.

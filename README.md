@@ -37,6 +37,7 @@ These hold for any sheet, after any moves. src/rules.stet says exactly when each
 - Undo takes back the last move or restart. It puts her and the paper back as they were, and the attempt is again shown or the player's own, as it was then.
 - The game begins with no moons. At the beginning and after a restart, she is at the map's starting place, on flat paper with no holes, and has all of its punches. A restart can be undone.
 - Looking at the other side, or a frame of an animation, changes neither her, the paper nor what can be undone.
+- In a window smaller than 80 by 24, no key or timer changes anything in the game.
 
 The proofs begin with a sheet that has been read and a move that has been chosen, and they end with the game's state. They don't cover what's drawn. They rule out a panic only in the moves themselves, and leave out a fold's arithmetic, which would overflow with 40 folds closed at once.
 
@@ -46,7 +47,7 @@ The proofs begin with a sheet that has been read and a move that has been chosen
 - The board from both sides, the side view, the little sheets and the panel's words. They're compared with that model too, and the drawings' colors with them.
 - Each map's moon can be reached, and a map that gives a punch can't be won without it.
 - Every way to the moon pierces at least two walls on map 6, and four on map 8, and has her stand in one. A test searches every position of both.
-- The keys, the messages, the animations, changing maps and watching the way.
+- The keys, reading the window's size, the messages, the animations, changing maps and watching the way.
 
 ## What's checked at run time
 A map has to be well drawn, take at least one layer, and start her on open ground. Indexes and arithmetic that the compiler can't prove safe are checked too.

@@ -36,3 +36,21 @@ test "it says so if there's no terminal" {
   Terminal.attached = false
   expect main() == 1 and Log.lines.any(line => line.contains("can't use the terminal"))
 }
+
+test "the game follows the terminal's size" {
+  run_as_written()
+  Terminal.after(1s, 79, 24)
+  Stdin.after(2s, "n")
+  Terminal.after(3s, 80, 24)
+  Stdin.after(4s, "wwdd1dds")
+  Stdin.after(5s, "q")
+  expect main() == 0
+  expect Stdout.out.contains("She reaches up") and not Stdout.out.contains("Bridge")
+}
+
+test "Ctrl-C works in a window that's too small" {
+  run_as_written()
+  Terminal.columns = 79
+  Stdin.after(1s, "\x03")
+  expect main() == 130
+}

@@ -15,21 +15,30 @@ const rows = 24
 
 const tour_pace = 250ms
 
+fn has_room(window: (Int, Int)) -> Bool { window.0 >= columns and window.1 >= rows }
+
 // This runs again after every key or timer, so it changes the state only inside a handler.
-pub fn show(edit state: App) {
+// It's told the window's size, since `ui.with_size` still gives the old one to a timer that falls
+// due at a resize.
+pub fn show(edit state: App, window: (Int, Int)) {
+  claim if window.0 < 80 or window.1 < 24 { identical(state, old state) }
+
   ui.intercept_keys(event => {
     :key(key, :plain) = event else return false
-    if key is :char('q') { ui.quit() } else { press(edit state, key) }
+    if key is :char('q') { ui.quit() } else if has_room(window) { press(edit state, key) }
     true
   })
 
+  if has_room(window) { run_timers(edit state) }
+  ui.canvas((edit frame) => draw_screen(edit frame, state))
+}
+
+fn run_timers(edit state: App) {
   if not state.frames.is_empty() {
     if ui.every("motion", motion.frame_time) { state.next_frame() }
   } else if not state.tour.is_empty() {
     if ui.every("tour", tour_pace) { state.continue_tour() }
   }
-
-  ui.canvas((edit frame) => draw_screen(edit frame, state))
 }
 
 fn press(edit state: App, key: Key) {
@@ -71,7 +80,7 @@ fn blank(size: (Int, Int)) -> Frame {
 
 fn draw_screen(edit screen: Frame, state: App) {
   screen = blank((screen.columns, screen.rows))
-  if screen.columns < columns or screen.rows < rows {
+  if not has_room((screen.columns, screen.rows)) {
     screen.put(0, 0, "The map needs {columns} by {rows}.", writing(art.chalk))
     screen.put(0, 1, "Enlarge the window, or press q.", writing(art.faint))
     return

@@ -2,16 +2,24 @@
 import ./journey { Move }
 import ./scenes { Marks }
 
-data Player { state: App, session: ui.Session }
+data Player { state: App, session: ui.Session, size: (Int, Int) }
 
 fn Player.new(size: (Int, Int) = (80, 24)) -> Player {
-  Player { state: App.new(), session: ui.Session.new(size) }
+  Player { state: App.new(), session: ui.Session.new(size), size }
+}
+
+fn Player.resize(edit self, size: (Int, Int)) {
+  @size = size
+  @session.resize(size)
 }
 
 // Types the keys, and returns the text on the screen.
 fn Player.press(edit self, keys: Str) -> Text {
   @session.send_keys(keys)
-  @session.render((edit provider) => with ui.View = edit provider { show(edit @state) }).text()
+  screen =
+    @session.render((edit provider) => with ui.View = edit provider { show(edit @state, @size) })
+
+  screen.text()
 }
 
 // Lets time pass, and returns the text on the screen.
@@ -391,9 +399,9 @@ test "an attempt is the player's own once every shown move is undone" {
 test "keys do nothing while the window is too small" {
   var player = Player.new()
   before = player.press("ww")
-  player.session.resize((79, 24))
+  player.resize((79, 24))
   _ = player.press("ddn?")
-  player.session.resize((80, 24))
+  player.resize((80, 24))
   expect player.press("") == before
   expect player.press("dd1dds").contains("● ○")
 }
@@ -402,9 +410,9 @@ test "a way that's being shown waits while the window is too small" {
   var player = Player.new()
   _ = player.press("?")
   before = player.wait(each(0s, 600ms, 1400ms))  // The last is in the middle of the fold.
-  player.session.resize((80, 23))
+  player.resize((80, 23))
   _ = player.wait(5s)
-  player.session.resize((80, 24))
+  player.resize((80, 24))
   expect player.press("") == before
   expect player.wait(3s).contains(shown_line)
 }
@@ -419,7 +427,7 @@ test "while the map can't be shown, neither a key nor time changes anything, and
   var player = Player.new()
   _ = player.press(each("", "ww", "u", "1", "\t", "?", "bp", "wwdd1dds"))
   before = copy player.state
-  player.session.resize(each((79, 24), (80, 23), (200, 23), (79, 60), (1, 1), (0, 0)))
+  player.resize(each((79, 24), (80, 23), (200, 23), (79, 60), (1, 1), (0, 0)))
   player.session.advance(each(0s, 1s))  // A timer may fall due just as the window shrinks.
   for key in keys_but_quit() {
     _ = player.press(key)
@@ -434,6 +442,6 @@ test "while the map can't be shown, neither a key nor time changes anything, and
 test "keys act as soon as the window is large enough" {
   var player = Player.new((79, 23))
   _ = player.press("")
-  player.session.resize(each((80, 24), (200, 60)))
+  player.resize(each((80, 24), (200, 60)))
   expect player.press("wwdd1dds").contains("● ○")
 }
