@@ -2,6 +2,7 @@
 import sockets { FakeSignals }
 import system { FakeEnv, FakeLog, FakeStdin, FakeStdout }
 import unix { FakeTerminal }
+import extra/tui
 
 with Env = FakeEnv.new(),
   Log = FakeLog.new(),
@@ -53,4 +54,22 @@ test "Ctrl-C works in a window that's too small" {
   Terminal.columns = 79
   Stdin.after(1s, "\x03")
   expect main() == 130
+}
+
+test "with 16 colors, walls and water have patterns, and the key help isn't dark blue" {
+  run_as_written()
+  Env.vars["TERM"] = "xterm"
+  Stdin.after(1s, each("nnnnn", "nnnnn\t"))
+  Stdin.after(2s, "q")
+  expect main() == 0
+
+  var screen = tui.Pane.new(80, 24, 0)
+  _ = screen.push(Stdout.out.cut_bytes("\x1b[?1049l").0)  // That leaves the full screen.
+  runs = screen.frame(0).runs().flat_map(row => row)
+  patterns = runs.filter(run => run.text.chars.any(char => char is '┴' | '┬' | '~'))
+  expect not patterns.is_empty()
+  for run in patterns { expect run.style.color != run.style.background }
+
+  help = runs.last_where(run => run.text.contains("walk")) else panic("there's no key help")
+  expect help.style.color != :blue and help.style.background == :black
 }
