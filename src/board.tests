@@ -1,3 +1,4 @@
+import colors
 import ./level { Level }
 import ./paper_model { Model }
 import ./scenes { Mark, Marks }
@@ -147,5 +148,50 @@ test "a look at the other side shows the model's piles turned over, without her"
     var turned = copy scene.model
     turned.turn_over()
     check_board(scene.real, scene.real.surface.other(), turned, none)
+  }
+}
+
+// Paper that has every ground on both sides, at each step of being rolled up into 11 layers. The
+// roll is two cells wide, and one is a layer taller, so that it shades the other.
+fn rolled_up(surface: Surface) -> List<Journey> {
+  rows = ".,=~T^#".chars.map(symbol => "{symbol}".repeat(22))
+  creases = List.filled_by(10, turn => 21 - 2 * turn)
+  var traveler = Level {
+    ..pond,
+    drawing: rows.map(row => "{row} {row}").join("\n"),
+    creases: creases.map(at => Line { axis: :x, at }),
+    max_layers: 11,
+  }.begin()
+
+  if surface is :bottom {
+    traveler.punch()
+    traveler.go_through()
+  }
+
+  List.filled_by(creases.size, crease => {
+    traveler.fold(crease)
+    copy traveler
+  })
+}
+
+fn check_patterns(traveler: Journey, surface: Surface, palette: colors.ColorSupport) {
+  var frame = Frame.new((4 * traveler.sheet.width + 4, 2 * traveler.sheet.height + 2))
+  draw(edit frame, traveler, surface, pond.moon)
+  marks = Marks.on_terminal(frame, palette).inked()
+  expect marks.map(mark => mark.char) == Marks.of(frame).inked().map(mark => mark.char)
+  for mark in marks { expect mark.style.color != mark.style.background }
+}
+
+test "in any palette, every ground's pattern shows on both sides, at any height and in shadow" {
+  palette = each(colors.ColorSupport.ansi16, :ansi256, :true_color)
+  steps = rolled_up(each(Surface.all))
+  expect steps.map(step => step.layout.thickest()) == List.filled_by(10, step => step + 2)
+  for traveler in steps { check_patterns(traveler, traveler.surface, palette) }
+}
+
+test "in any palette, holes, creases and counts of layers show too" {
+  palette = each(colors.ColorSupport.ansi16, :ansi256, :true_color)
+  for scene in scenes.of_game(each(0..scenes.game_count)) {
+    for surface in Surface.all { check_patterns(scene.real, surface, palette) }
   }
 }

@@ -1,4 +1,5 @@
 // What the tests of drawing share: many states of the paper, and a way to read a frame's colors.
+import colors { ColorSupport }
 import random
 import extra/tui { Frame, Style }
 import ./atlas { levels }
@@ -47,6 +48,18 @@ pub fn Marks.of(frame: Frame) -> Marks {
   })
 
   Marks { rows }
+}
+
+// What a terminal with these colors shows of a frame.
+pub fn Marks.on_terminal(frame: Frame, palette: ColorSupport) -> Marks {
+  var display = tui.Display.new(tui.Modes { palette })
+  var terminal = tui.Pane.new(frame.columns, frame.rows, 0)
+  _ = terminal.push(display.draw(frame))
+  Marks.of(terminal.frame(0))
+}
+
+pub fn Marks.inked(self) -> List<Mark> {
+  @rows.flat_map(row => row.filter(mark => mark.char != ' '))
 }
 
 // A frame's runs leave out the blanks at the end of each row.

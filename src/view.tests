@@ -1,4 +1,5 @@
 // A Session runs the view with no terminal.
+import colors
 import ./journey { Move }
 import ./scenes { Marks }
 
@@ -444,4 +445,38 @@ test "keys act as soon as the window is large enough" {
   _ = player.press("")
   player.resize(each((80, 24), (200, 60)))
   expect player.press("wwdd1dds").contains("● ○")
+}
+
+// The panel's drawings are made of half blocks, and all else that's on the night is writing.
+fn check_writing(screen: Frame, palette: colors.ColorSupport) {
+  night = Marks.on_terminal(blank((1, 1)), palette).at(0, 0).style.background
+  words = Marks.on_terminal(screen, palette)
+    .inked()
+    .filter(mark => mark.style.background == night and not mark.char is '▀' | '▄')
+  expect not words.is_empty()
+  for mark in words {
+    expect mark.style.color != night and not is_dark_blue(mark.style.color)
+  }
+}
+
+fn is_dark_blue(color: tui.Color) -> Bool {
+  match color {
+    // These are the blues that have little or no red and green.
+    :blue | :numbered(4 | 12 | 17..=21 | 24..=27 | 54..=57 | 60..=63) => true
+    :rgb(red, green, blue) => max(red, green) < min(blue, 128)
+    else => false
+  }
+}
+
+test "in any palette, no words are dark blue on black" {
+  palette = each(colors.ColorSupport.ansi16, :ansi256, :true_color)
+  var state = App.new()
+  for key in each("", "u", "\t", "?", "nnn12", "bp", "wwdd1dds").chars {
+    press(edit state, if key == '\t' { :tab } else { :char(key) })
+  }
+
+  state.come_to_rest()
+  var screen = Frame.new(each((80, 24), (79, 24)))
+  draw_screen(edit screen, state)
+  check_writing(screen, palette)
 }
