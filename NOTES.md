@@ -33,3 +33,4 @@ SPEC.md is a short brief. These are the readings that the game takes.
 - Below 80 by 24, `q` is the only one of the game's keys that acts. A way that's being shown waits, as does a motion of the paper, and goes on when the map is back.
 - While the other side is shown, a move only turns the paper back.
 - The moon's mark never hides her, even while the paper moves.
+- With 16, 256 or full colors, every ground's pattern shows on both sides of the paper at any height, and no words are dark blue on black. With 16, a mark that would have its paper's color is black.

@@ -7,7 +7,7 @@ import ./sheet { Terrain }
 pub const night = rgb(0x14162b)
 pub const moonlight = rgb(0xffe27a)
 pub const chalk = rgb(0xe6e2d6)
-pub const faint = rgb(0x8489ad)
+pub const faint = rgb(0x8a8da0)  // Any bluer, and 16 colors would round it to dark blue, not gray.
 pub const warning = rgb(0xff9a8a)
 pub const pencil = rgb(0x4a4038)
 pub const cloak = rgb(0xc4122f)

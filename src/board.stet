@@ -1,4 +1,5 @@
 // Draws the paper as it lies on the desk, seen from above.
+import colors { ColorSupport }
 import extra/tui { Frame, Style }
 import ./art { cell_columns, cell_rows }
 import ./geometry { Direction, Line, Place, Surface }
@@ -107,23 +108,29 @@ fn draw_traveler(edit paper: Picture, traveler: Journey) {
 }
 
 // Draws the paper in the middle of the frame, with its creases' keys around it and the moon above.
-pub fn draw(edit frame: Frame, traveler: Journey, surface: Surface, moon: Moon) {
+pub fn draw(
+  edit frame: Frame,
+  traveler: Journey,
+  surface: Surface,
+  moon: Moon,
+  palette: ColorSupport,
+) {
   paper = paper_picture(traveler, surface)
-  origin = paint_centered(edit frame, paper)
+  origin = paint_centered(edit frame, paper, palette)
   label_creases(edit frame, origin, traveler, surface)
   mark_moon(edit frame, origin, paper, moon)
 }
 
 // Draws one picture of the paper in motion.
-pub fn draw_moving(edit frame: Frame, paper: Picture, moon: Moon) {
-  origin = paint_centered(edit frame, paper)
+pub fn draw_moving(edit frame: Frame, paper: Picture, moon: Moon, palette: ColorSupport) {
+  origin = paint_centered(edit frame, paper, palette)
   mark_moon(edit frame, origin, paper, moon)
 }
 
 // Returns the column and row of the paper's corner.
-fn paint_centered(edit frame: Frame, paper: Picture) -> (Int, Int) {
+fn paint_centered(edit frame: Frame, paper: Picture, palette: ColorSupport) -> (Int, Int) {
   origin = ((frame.columns - paper.columns) / 2, (frame.rows - paper.rows) / 2)
-  paper.paint(edit frame, origin.0, origin.1)
+  paper.paint(edit frame, origin.0, origin.1, palette)
   origin
 }
 

@@ -1,4 +1,3 @@
-import colors
 import ./level { Level }
 import ./paper_model { Model }
 import ./scenes { Mark, Marks }
@@ -17,7 +16,7 @@ const pond = Level {
 
 fn drawn(traveler: Journey) -> List<Text> {
   var frame = Frame.new((16, 6))
-  draw(edit frame, traveler, traveler.surface, pond.moon)
+  draw(edit frame, traveler, traveler.surface, pond.moon, :true_color)
   frame.text().trim_end().lines().map(line => "{line.trim_end()}")
 }
 
@@ -116,7 +115,7 @@ fn key_for(lines: [Line?], line: Line) -> Char {
 fn check_board(traveler: Journey, surface: Surface, model: Model, hers: (Int, Int)?) {
   var frame = Frame.new((4 * model.width + 4, 2 * model.height + 2))
   moon = model.map.moon
-  draw(edit frame, traveler, surface, moon)
+  draw(edit frame, traveler, surface, moon, :true_color)
   marks = Marks.of(frame)
   for y in 0..model.height {
     for x in 0..model.width {
@@ -174,23 +173,30 @@ fn rolled_up(surface: Surface) -> List<Journey> {
   })
 }
 
-fn check_patterns(traveler: Journey, surface: Surface, palette: colors.ColorSupport) {
+fn check_patterns(traveler: Journey, surface: Surface, palette: ColorSupport) {
   var frame = Frame.new((4 * traveler.sheet.width + 4, 2 * traveler.sheet.height + 2))
-  draw(edit frame, traveler, surface, pond.moon)
-  marks = Marks.on_terminal(frame, palette).inked()
-  expect marks.map(mark => mark.char) == Marks.of(frame).inked().map(mark => mark.char)
-  for mark in marks { expect mark.style.color != mark.style.background }
+  draw(edit frame, traveler, surface, pond.moon, palette)
+  (marks, meant) = (Marks.on_terminal(frame, palette).inked(), Marks.of(frame).inked())
+  expect marks.map(mark => mark.char) == meant.map(mark => mark.char)
+  for at, mark in marks {
+    expect mark.style.color != mark.style.background
+
+    // A hole with paper under it mustn't look like one that goes right through.
+    if mark.char == '█' and mark.style.color is :black {
+      expect meant[at].style.color == art.night.color()
+    }
+  }
 }
 
 test "in any palette, every ground's pattern shows on both sides, at any height and in shadow" {
-  palette = each(colors.ColorSupport.ansi16, :ansi256, :true_color)
+  palette = each(ColorSupport.ansi16, :ansi256, :true_color)
   steps = rolled_up(each(Surface.all))
   expect steps.map(step => step.layout.thickest()) == List.filled_by(10, step => step + 2)
   for traveler in steps { check_patterns(traveler, traveler.surface, palette) }
 }
 
 test "in any palette, holes, creases and counts of layers show too" {
-  palette = each(colors.ColorSupport.ansi16, :ansi256, :true_color)
+  palette = each(ColorSupport.ansi16, :ansi256, :true_color)
   for scene in scenes.of_game(each(0..scenes.game_count)) {
     for surface in Surface.all { check_patterns(scene.real, surface, palette) }
   }

@@ -102,7 +102,7 @@ test "however the paper moves, the moon's mark is in front of everything but her
 
 fn check_moon_mark(paper: Picture, moon: Moon) {
   var frame = Frame.new((paper.columns, paper.rows))
-  board.draw_moving(edit frame, paper, moon)
+  board.draw_moving(edit frame, paper, moon, :true_color)
   marks = scenes.Marks.of(frame)
   for offset, char in "(☾{moon.height})".char_list() {
     (column, row) = (moon.place.x * cell_columns + offset, moon.place.y * cell_rows)

@@ -1,4 +1,5 @@
 // What the screen shows, and what each key does.
+import colors { ColorSupport }
 import extra/term_ui as ui
 import extra/tui { Frame, Key, Style }
 import ./app { App }
@@ -20,7 +21,7 @@ fn has_room(window: (Int, Int)) -> Bool { window.0 >= columns and window.1 >= ro
 // This runs again after every key or timer, so it changes the state only inside a handler.
 // It's told the window's size, since `ui.with_size` still gives the old one to a timer that falls
 // due at a resize.
-pub fn show(edit state: App, window: (Int, Int)) {
+pub fn show(edit state: App, window: (Int, Int), palette: ColorSupport) {
   claim if window.0 < 80 or window.1 < 24 { identical(state, old state) }
 
   ui.intercept_keys(event => {
@@ -30,7 +31,7 @@ pub fn show(edit state: App, window: (Int, Int)) {
   })
 
   if has_room(window) { run_timers(edit state) }
-  ui.canvas((edit frame) => draw_screen(edit frame, state))
+  ui.canvas((edit frame) => draw_screen(edit frame, state, palette))
 }
 
 fn run_timers(edit state: App) {
@@ -78,7 +79,7 @@ fn blank(size: (Int, Int)) -> Frame {
   frame
 }
 
-fn draw_screen(edit screen: Frame, state: App) {
+fn draw_screen(edit screen: Frame, state: App, palette: ColorSupport) {
   screen = blank((screen.columns, screen.rows))
   if not has_room((screen.columns, screen.rows)) {
     screen.put(0, 0, "The map needs {columns} by {rows}.", writing(art.chalk))
@@ -87,12 +88,13 @@ fn draw_screen(edit screen: Frame, state: App) {
   }
 
   var frame = blank((columns, rows)), desk = blank((52, 18)), strip = blank((panel.columns, 18))
+  moon = state.level().moon
   match state.frames.first() {
-    some(paper) => board.draw_moving(edit desk, paper, state.level().moon)
-    none => board.draw(edit desk, state.traveler, state.surface_shown(), state.level().moon)
+    some(paper) => board.draw_moving(edit desk, paper, moon, palette)
+    none => board.draw(edit desk, state.traveler, state.surface_shown(), moon, palette)
   }
 
-  panel.draw(edit strip, state.traveler, state.level().moon)
+  panel.draw(edit strip, state.traveler, moon)
   frame.put_frame(0, 1, desk)
   frame.put_frame(53, 1, strip)
   draw_title(edit frame, state)

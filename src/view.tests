@@ -1,5 +1,4 @@
 // A Session runs the view with no terminal.
-import colors
 import ./journey { Move }
 import ./scenes { Marks }
 
@@ -17,8 +16,9 @@ fn Player.resize(edit self, size: (Int, Int)) {
 // Types the keys, and returns the text on the screen.
 fn Player.press(edit self, keys: Str) -> Text {
   @session.send_keys(keys)
-  screen =
-    @session.render((edit provider) => with ui.View = edit provider { show(edit @state, @size) })
+  screen = @session.render((edit provider) => with ui.View = edit provider {
+    show(edit @state, @size, :true_color)
+  })
 
   screen.text()
 }
@@ -235,7 +235,7 @@ fn App.come_to_rest(edit self) {
 
 fn App.screen(self) -> Frame {
   var screen = Frame.new((80, 24))
-  draw_screen(edit screen, self)
+  draw_screen(edit screen, self, :true_color)
   screen
 }
 
@@ -448,7 +448,7 @@ test "keys act as soon as the window is large enough" {
 }
 
 // The panel's drawings are made of half blocks, and all else that's on the night is writing.
-fn check_writing(screen: Frame, palette: colors.ColorSupport) {
+fn check_writing(screen: Frame, palette: ColorSupport) {
   night = Marks.on_terminal(blank((1, 1)), palette).at(0, 0).style.background
   words = Marks.on_terminal(screen, palette)
     .inked()
@@ -469,7 +469,7 @@ fn is_dark_blue(color: tui.Color) -> Bool {
 }
 
 test "in any palette, no words are dark blue on black" {
-  palette = each(colors.ColorSupport.ansi16, :ansi256, :true_color)
+  palette = each(ColorSupport.ansi16, :ansi256, :true_color)
   var state = App.new()
   for key in each("", "u", "\t", "?", "nnn12", "bp", "wwdd1dds").chars {
     press(edit state, if key == '\t' { :tab } else { :char(key) })
@@ -477,6 +477,6 @@ test "in any palette, no words are dark blue on black" {
 
   state.come_to_rest()
   var screen = Frame.new(each((80, 24), (79, 24)))
-  draw_screen(edit screen, state)
+  draw_screen(edit screen, state, palette)
   check_writing(screen, palette)
 }
