@@ -480,3 +480,13 @@ test "in any palette, no words are dark blue on black" {
   draw_screen(edit screen, state, palette)
   check_writing(screen, palette)
 }
+
+test "no bracket hangs by her head at the moon, and Tab shows the whole mark" {
+  var player = Player.new()
+  won = player.press("wwdd1dds")
+  desk = won.lines()[1..19].flat_map(line => copy line.char_list().first_items(52))
+  expect not desk.has('(') and not desk.has(')')
+
+  _ = player.press("\t")
+  expect player.wait(1s).contains("(☾2)")
+}
