@@ -136,6 +136,22 @@ fn check_board(traveler: Journey, surface: Surface, model: Model, hers: (Int, In
   check_creases(marks, model, hers)
 }
 
+test "none of the moon's mark shows while she is in view below it, and otherwise all of it does" {
+  for scene in scenes.of_game(each(0..scenes.game_count)) {
+    (traveler, model) = (scene.real, scene.model)
+    hers = Place { x: model.traveler.0, y: model.traveler.1 }
+    for place in [hers, Place { ..hers, x: (hers.x + 1) % model.width }] {
+      for surface in Surface.all {
+        var frame = Frame.new((4 * model.width + 4, 2 * model.height + 2))
+        draw(edit frame, traveler, surface, Moon { place, height: 2 }, :true_color)
+        lit = Marks.of(frame).inked().filter(mark => mark.style.background == art.moonlight.color())
+        is_hidden = place == hers and surface == traveler.surface
+        expect lit.map(mark => "{mark.char}").join("") == if is_hidden { "" } else { "(☾2)" }
+      }
+    }
+  }
+}
+
 test "the board shows the top of each of the model's piles" {
   for scene in scenes.of_game(each(0..scenes.game_count)) {
     check_board(scene.real, scene.real.surface, scene.model, scene.model.traveler)
