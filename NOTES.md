@@ -32,5 +32,5 @@ SPEC.md is a short brief. These are the readings that the game takes.
 - At a moon that hasn't been earned, the screen says that the way was shown, and how to earn it.
 - Below 80 by 24, `q` is the only one of the game's keys that acts. A way that's being shown waits, as does a motion of the paper, and goes on when the map is back.
 - While the other side is shown, a move only turns the paper back.
-- The moon's mark never hides her, even while the paper moves.
+- The moon's mark never hides her, even while the paper moves. When she stands below the moon, in view and with the paper at rest, none of it shows.
 - With 16, 256 or full colors, every ground's pattern shows on both sides of the paper at any height, and no words are dark blue on black. With 16, a mark that would have its paper's color is black.

@@ -118,7 +118,9 @@ pub fn draw(
   paper = paper_picture(traveler, surface)
   origin = paint_centered(edit frame, paper, palette)
   label_creases(edit frame, origin, traveler, surface)
-  mark_moon(edit frame, origin, paper, moon)
+
+  is_below_moon = surface == traveler.surface and traveler.on_desk(traveler.place()) == moon.place
+  if not is_below_moon { mark_moon(edit frame, origin, paper, moon) }
 }
 
 // Draws one picture of the paper in motion.
