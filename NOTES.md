@@ -1,11 +1,7 @@
 # Notes
 
 ## Open questions
-SPEC.md is a short brief. These are the readings that the game takes.
-- **What is "too thick"?** Each map gives the most layers that its paper takes. A fold is refused if any stack would have more.
-- **What kind of passage is a hole?** Two kinds. It removes what was printed on both sides of its cell, so it opens a wall, and she can go through it to the other side of the paper.
-- **What if she is on a flap when it's unfolded?** She is drawn on it, so she goes with it. Whenever that or a hole would leave her face down, the whole paper is turned over, so she is always on top.
-- **Must every layer be marked where it bends?** No. One marked crease is enough, and all the layers that lie across it fold with it.
+There are none.
 
 ## Rules that must always hold
 1. A fold puts every cell exactly where real paper would: the flap lands mirrored, other side up, on top and in reverse order, and nothing else moves.
@@ -21,6 +17,10 @@ SPEC.md is a short brief. These are the readings that the game takes.
 11. While the map can't be shown, nothing changes her, the paper, the map or what can be undone.
 
 ## Other rules
+- Each map gives the most layers that its paper takes. A fold is too thick if any stack would have more.
+- A hole removes what was printed on both sides of its cell, so it opens a wall. She can also go through it to the other side of the paper.
+- If she is on a flap when it's unfolded, she goes with it. Whenever that or a hole would leave her face down, the whole paper is turned over, so she is always on top.
+- One marked crease is enough for a fold, and all the layers that lie across it fold with it.
 - Only the last fold can be unfolded.
 - A pierced cell still counts as a layer, and she can walk over it on either side.
 - Each map gives a number of punches. A punch that would pierce nothing new is refused, and isn't spent.

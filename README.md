@@ -15,9 +15,11 @@ It needs a terminal of at least 80 by 24, and looks best with 256 colors or more
 | p | Punch through all the layers beneath her. |
 | Space | Go through the hole that she stands at, to the other side. |
 | Tab | Look at the other side. |
-| z, r | Undo, restart. |
+| z, or Backspace | Undo. |
+| r | Restart. |
 | n, b | Next map, previous map. |
-| ? | Watch a way to the moon. |
+| Enter | Next map, once she is at the moon. |
+| ? | Watch a way to the moon. An attempt that includes a shown move earns nothing. |
 | q | Quit. |
 
 The front of the paper is cream and its back is lilac. A digit in a cell's corner counts the layers there. `(☾4)` marks the place below the moon: stand there on four layers or more. The panel shows her row from the side, what each fold would do, and both sides of the flat sheet.
