@@ -1,7 +1,7 @@
 # Notes
 
 ## Open questions
-There are none.
+- If a map is redrawn so that the player's own kept moves now reach its moon, is that moon earned? The game says yes, by rule 10, and those moves count for its best.
 
 ## Rules that must always hold
 1. A fold puts every cell exactly where real paper would: the flap lands mirrored, other side up, on top and in reverse order, and nothing else moves.
@@ -15,6 +15,9 @@ There are none.
 9. No way to the moon on map 6 or map 8 gets around its walls. Every way pierces at least two on map 6, and four on map 8, with its one punch, and has her stand in at least one, wall side up.
 10. A moon is earned exactly when she reaches it by an attempt whose every move was the player's own, and it's never taken away.
 11. While the map can't be shown, nothing changes her, the paper, the map or what can be undone.
+12. Leaving a map or the game, and coming back, changes nothing about any attempt, what can be undone, a moon or a best.
+13. A best is the length of an attempt that was wholly the player's own, and it never gets worse.
+14. Being killed at any moment leaves a whole save, and a game that refuses to start leaves the save untouched.
 
 ## Other rules
 - Each map gives the most layers that its paper takes. A fold is too thick if any stack would have more.
@@ -26,7 +29,12 @@ There are none.
 - Each map gives a number of punches. A punch that would pierce nothing new is refused, and isn't spent.
 - The paper turns over like a page, about the middle of the flat sheet. The moon stays where it is, and can be reached from either side.
 - Once she is at the moon she stays there, until an undo, a restart or another map.
-- Every map is open from the start. Leaving one forgets the attempt, but not that its moon was earned.
+- Every map is open from the start, and each keeps its attempt and all that can be undone. Undo and restart touch only the map on the desk.
+- Each step, fold, unfold, punch or passage through a hole counts as one move, shown or not. A refusal or a look counts nothing. A restart begins at 0, and undo brings back the earlier count.
+- A look at the other side, a refusal's message, a motion and the rest of a way being shown aren't kept when a map or the game is left.
+- A folder that the player may not write in isn't usable, so the game doesn't start on it. An empty XDG_STATE_HOME counts as not set.
+- A sitting that changes nothing writes nothing, so it can't fail to save.
+- If the last try at saving fails after Ctrl-C or a signal, the game says so, and still ends as interrupted.
 - Watching the way restarts the map. Undo goes back through it, and through a restart.
 - An attempt earns nothing while it includes a move that was shown. It's the player's own again after a restart, or once every shown move is undone. Undoing a restart brings back the earlier attempt as it was, shown or the player's own.
 - At a moon that hasn't been earned, the screen says that the way was shown, and how to earn it.
