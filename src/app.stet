@@ -1,119 +1,110 @@
-// The state of a sitting: which map is on the desk, and what has been done to it.
+// The state of a sitting: what has been done on each map, and which one is on the desk.
 import ./atlas { levels }
 import ./geometry { Surface }
 import ./journey { Journey, Move, Refusal }
 import ./level { Level, is_start_of }
 import ./motion
 import ./picture { Picture }
+import ./progress { Cause, Change, Mover, Progress }
 import ./rules
-
-type Cause = own_move | shown_move | restart
-
-// Something that can be undone.
-data Change { before: Journey, cause: Cause }
 
 pub type App {
   pub readonly level_number: Size,
-  pub readonly traveler: Journey,
+  // The App is copied for every key and frame, which mustn't copy each map's history.
+  pub readonly maps: List<Frozen<Progress>>,
   // Why the last move wasn't made.
   pub readonly refusal: Refusal? = none,
-  // The maps whose moon has been earned.
-  pub readonly finished: Set<Size> = Set(),
   // What's left to show of the paper's last motion. The move itself has already been made.
   pub readonly frames: List<Picture> = [],
   // The player is looking at the surface that she isn't on.
   pub readonly is_peeking: Bool = false,
   // The rest of the way to the moon, while it's being shown.
   pub readonly tour: List<Move> = [],
-  earlier: List<Change> = [],
 }
-  claim @level_number < levels.size
-  // The paper takes as many layers as its map says, even after an undo.
-  claim @traveler.max_layers == levels[@level_number].max_layers
-  claim every change in @earlier { change.before.max_layers == @traveler.max_layers }
+  claim @level_number < levels.size and @maps.size == levels.size
+  claim every number, kept in @maps { kept.map.value == levels[number] }
+  // Nothing touches a map that isn't on the desk.
+  claim every method {
+    every number, kept in @maps { number == old @level_number or kept == (old @maps)[number] }
+  }
   // Only the player's own move earns a moon, and nothing takes one away.
-  claim every method except [play] { identical(@finished, old @finished) }
-  // Looking, and the passing of a motion, change nothing in the game.
-  claim every method except [
-    play,
-    make,
-    start_tour,
-    continue_tour,
-    undo,
-    restart,
-    next_level,
-    previous_level,
-    open,
-  ] {
-    @traveler == old @traveler and @earlier == old @earlier and @level_number == old @level_number
+  claim every method except [play, make] {
+    every number, kept in @maps { kept.is_earned == (old @maps)[number].is_earned }
+  }
+  // Looking, the passing of a motion and turning to another map change nothing on any map.
+  claim every method except [play, make, start_tour, continue_tour, undo, restart] {
+    @maps == old @maps
+  }
+  claim every method except [next_level, previous_level, open] {
+    @level_number == old @level_number
   }
 
 pub fn App.new() -> App {
-  claim result.level_number == 0 and is_start_of(result.traveler, levels[0])
-  claim result.finished.is_empty()
+  claim result.level_number == 0
+  claim every number, kept in result.maps {
+    is_start_of(kept.attempt.traveler, levels[number])
+      and kept.earlier.is_empty()
+      and not kept.is_earned
+  }
 
-  App { level_number: 0, traveler: levels[0].begin() }
+  App { level_number: 0, maps: levels.map(map => Frozen.of(Progress.new(map))) }
 }
 
 pub fn App.level(self) -> read Level { levels[@level_number] }
 
-pub fn App.is_at_moon(self) -> Bool { @level().moon.is_reached_by(@traveler) }
+// What has been done on the map that's on the desk.
+pub fn App.desk(self) -> read Progress { @maps[@level_number].value }
 
-// The attempt is the moves since the last restart.
-fn App.is_own_attempt(self) -> Bool {
-  claim result == every at, change in @earlier {
-    if change.cause is :shown_move {
-      any later in at + 1..@earlier.size { @earlier[later].cause is :restart }
-    }
-  }
+pub fn App.traveler(self) -> read Journey { @desk().attempt.traveler }
 
-  @earlier.last_where(change => change.cause != :own_move)?.cause != :shown_move
+pub fn App.is_at_moon(self) -> Bool { @desk().is_at_moon() }
+
+// One more thing can be undone, which would bring back the attempt as it was.
+spec fn is_recorded(before: Progress, cause: Cause, after: Progress) -> Bool {
+  after.earlier == before.earlier + [Change { before: before.attempt, cause }]
 }
 
 // Makes a move that the player chose.
 pub fn App.play(edit self, move: Move) {
+  spec before = (old self).traveler()
   spec is_heeded = not (old @is_peeking) and not (old self).is_at_moon()
-  claim if is_heeded and rules.is_allowed(old @traveler, move) {
-    rules.has_taken_effect(old @traveler, move, @traveler)
-      and rules.changes_nothing_else(old @traveler, move, @traveler)
-      and @earlier == old @earlier + [Change { before: old @traveler, cause: :own_move }]
+  spec is_made = is_heeded and rules.is_allowed(before, move)
+  claim if is_made {
+    rules.has_taken_effect(before, move, @traveler())
+      and rules.changes_nothing_else(before, move, @traveler())
+      and is_recorded((old self).desk(), :move(move, :player), @desk())
   } else {
-    @traveler == old @traveler and @earlier == old @earlier
+    @maps == old @maps
   }
 
   claim if is_heeded {
-    (@refusal is none) == rules.is_allowed(old @traveler, move)
-      and if @refusal is some(reason) { rules.is_refused_for(old @traveler, move, reason) }
+    (@refusal is none) == rules.is_allowed(before, move)
+      and if @refusal is some(reason) { rules.is_refused_for(before, move, reason) }
   }
 
-  claim @level_number == old @level_number and not @is_peeking
-  claim every number: Size {
-    @finished.has(number)
-      == ((old @finished).has(number)
-        or (is_heeded and number == @level_number and @is_at_moon() and @is_own_attempt()))
-  }
+  claim not @is_peeking
+  claim @desk().is_earned
+    == ((old self).desk().is_earned or (is_heeded and @is_at_moon() and @desk().attempt.is_own))
 
   if @is_peeking { return @peek() }
-  if @is_at_moon() { return }
-
-  @make(move, :own_move)
-  if @is_at_moon() and @is_own_attempt() { @finished.add(@level_number) }
+  @make(move, :player)
 }
 
-fn App.make(edit self, move: Move, cause: Cause) {
-  before = copy @traveler
+fn App.make(edit self, move: Move, mover: Mover) {
+  if @is_at_moon() { return }
+
+  before = copy @traveler()
   @settle()
-  @traveler.make(move) catch reason {
+  @maps[@level_number].edit_value(desk => desk.make(move, mover)) catch reason {
     @refusal = reason
     return
   }
 
-  @frames = motion.of_move(before, move, @traveler)
-  @earlier.push(Change { before, cause })
+  @frames = motion.of_move(before, move, @traveler())
 }
 
 pub fn App.start_tour(edit self) {
-  claim @earlier == old @earlier + [Change { before: old @traveler, cause: :restart }]
+  claim is_recorded((old self).desk(), :restart, @desk())
 
   @restart()
   @tour = @level().solution()
@@ -121,10 +112,12 @@ pub fn App.start_tour(edit self) {
 
 pub fn App.continue_tour(edit self) {
   // The tour never moves her without leaving its mark on the attempt.
-  claim (@traveler == old @traveler and @earlier == old @earlier)
-    or @earlier == old @earlier + [Change { before: old @traveler, cause: :shown_move }]
+  claim @maps == old @maps
+    or ((old @tour).first() is some(move)
+      and is_recorded((old self).desk(), :move(move, :tour), @desk())
+      and not @desk().attempt.is_own)
 
-  if not @tour.is_empty() { @make(@tour.remove(0), :shown_move) }
+  if not @tour.is_empty() { @make(@tour.remove(0), :tour) }
 }
 
 pub fn App.stop_tour(edit self) { @tour.clear() }
@@ -137,13 +130,13 @@ fn App.settle(edit self) {
 }
 
 pub fn App.surface_shown(self) -> Surface {
-  if @is_peeking { @traveler.surface.other() } else { @traveler.surface }
+  if @is_peeking { @traveler().surface.other() } else { @traveler().surface }
 }
 
 // Turns the paper over for a look, or back again.
 pub fn App.peek(edit self) {
   @refusal = none
-  @frames = motion.turning_over(@traveler, @surface_shown())
+  @frames = motion.turning_over(@traveler(), @surface_shown())
   @is_peeking = not @is_peeking
 }
 
@@ -152,26 +145,24 @@ pub fn App.next_frame(edit self) {
 }
 
 pub fn App.undo(edit self) {
-  claim if (old @earlier).is_empty() {
-    @traveler == old @traveler and @earlier.is_empty()
-  } else {
-    (old @earlier).last() is some(change)
-      and old @earlier == @earlier + [change]
-      and @traveler == change.before
+  spec before = (old self).desk()
+  claim match before.earlier.last() {
+    none => @desk() == before
+    some(change) =>
+      before.earlier == @desk().earlier + [change] and @desk().attempt == change.before
   }
 
   @settle()
-  if @earlier.pop() is some(change) { @traveler = change.before }
+  @maps[@level_number].edit_value(desk => desk.undo())
 }
 
 // This can be undone too, in case the key was pressed by mistake.
 pub fn App.restart(edit self) {
-  claim @level_number == old @level_number and is_start_of(@traveler, levels[@level_number])
-  claim @earlier == old @earlier + [Change { before: old @traveler, cause: :restart }]
+  claim is_start_of(@traveler(), levels[@level_number])
+  claim is_recorded((old self).desk(), :restart, @desk())
 
   @settle()
-  fresh = @level().begin()
-  @earlier.push(Change { before: replace(edit @traveler, fresh), cause: :restart })
+  @maps[@level_number].edit_value(desk => desk.restart())
 }
 
 pub fn App.next_level(edit self) { @open((@level_number + 1) % levels.size) }
@@ -179,8 +170,7 @@ pub fn App.next_level(edit self) { @open((@level_number + 1) % levels.size) }
 pub fn App.previous_level(edit self) { @open((@level_number - 1).floor_mod(levels.size)) }
 
 fn App.open(edit self, level_number: Size) {
-  claim @level_number == level_number and is_start_of(@traveler, levels[level_number])
-  claim @earlier.is_empty()
+  claim @level_number == level_number
 
-  self = App { level_number, traveler: levels[level_number].begin(), finished: @finished }
+  self = App { level_number, maps: @maps }
 }

@@ -6,8 +6,6 @@ type Count = Int where 0 <= it <= 9
 
 type Actions = List<Action> where it.size <= 12
 
-type Mover = player | tour
-
 // A plain account of the attempts: who made each move of this one, and what undo would bring back.
 data Diary { attempt: List<Mover> = [], earlier: List<List<Mover>> = [], is_earned: Bool = false }
 
@@ -44,14 +42,16 @@ fn act(edit game: App, edit diary: Diary, action: Action) {
     }
     :leave_and_return => {
       game.next_level()
+      game.play(:walk(:south))
+      game.restart()
+      for _ in 0..3 { game.undo() }
       game.previous_level()
-      diary = Diary { is_earned: diary.is_earned }
     }
     :refused_move => game.play(:punch)
   }
 
   expect game.is_at_moon() == (diary.attempt.size == route.size)
-  expect game.finished.has(0) == diary.is_earned
+  expect game.maps[0].is_earned == diary.is_earned
 }
 
 test "a moon is earned exactly by an attempt that's all the player's own" (actions: Actions) {

@@ -91,10 +91,10 @@ fn draw_screen(edit screen: Frame, state: App, palette: ColorSupport) {
   moon = state.level().moon
   match state.frames.first() {
     some(paper) => board.draw_moving(edit desk, paper, moon, palette)
-    none => board.draw(edit desk, state.traveler, state.surface_shown(), moon, palette)
+    none => board.draw(edit desk, state.traveler(), state.surface_shown(), moon, palette)
   }
 
-  panel.draw(edit strip, state.traveler, moon)
+  panel.draw(edit strip, state.traveler(), moon)
   frame.put_frame(0, 1, desk)
   frame.put_frame(53, 1, strip)
   draw_title(edit frame, state)
@@ -108,7 +108,7 @@ fn draw_title(edit frame: Frame, state: App) {
   frame.put(2, 0, "Fold and Walk  ", writing(art.faint))
   frame.append("{state.level_number + 1}. {state.level().title}", writing(art.chalk, is_bold: true))
   for number in 0..levels.size {
-    is_finished = state.finished.has(number)
+    is_finished = state.maps[number].is_earned
     ink = if is_finished { art.moonlight } else { art.faint }
     style = Style { ..writing(ink), underline: number == state.level_number }
     frame.put(57 + 2 * number, 0, if is_finished { "●" } else { "○" }, style)
@@ -128,9 +128,9 @@ fn draw_notice(edit frame: Frame, state: App) {
 fn draw_words(edit frame: Frame, state: App) {
   if state.is_at_moon() {
     frame.put(2, 20, "She reaches up, and the moon is paper too.", writing(art.moonlight, true))
-    next = if state.finished.size == levels.size {
+    next = if state.maps.all(kept => kept.is_earned) {
       "That makes all {levels.size} moons. She folds the map away and sleeps."
-    } else if state.finished.has(state.level_number) {
+    } else if state.desk().is_earned {
       "Press Enter for the next map."
     } else {
       "That way was shown. Press r to earn this moon, or Enter for the next map."

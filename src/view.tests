@@ -97,7 +97,7 @@ test "any keys can be typed at any size" (choices: List<u8>, width: u8, height: 
   keys = "wasd1234up zrnb?\r\t"
   var player = Player.new((width, height))
   _ = player.press(choices.map(choice => "{Char(keys[choice % keys.size])}").join(""))
-  expect player.state.traveler.layout.thickest() <= player.state.level().max_layers
+  expect player.state.traveler().layout.thickest() <= player.state.level().max_layers
 }
 
 test "a fold comes to rest by itself, or at once at the next key" {
@@ -123,9 +123,9 @@ test "Tab shows the other side, and a move then only turns it back" {
 test "Tab turns the paper back the way that it came" {
   var state = App.new()
   state.peek()
-  expect state.frames == motion.turning_over(state.traveler, :top)
+  expect state.frames == motion.turning_over(state.traveler(), :top)
   state.peek()
-  expect state.frames == motion.turning_over(state.traveler, :bottom)
+  expect state.frames == motion.turning_over(state.traveler(), :bottom)
 }
 
 test "being shown the way reaches the moon, but doesn't earn it" {
@@ -156,10 +156,21 @@ test "undo takes her away from the moon, which stays earned" {
   expect screen.contains("● ○") and not screen.contains("She reaches up")
 }
 
-test "leaving a map forgets the attempt, but not that its moon was reached" {
-  expect screen_after("1w{each("nb", "bn", "nbz")}") == screen_after("")
+test "leaving a map keeps the attempt, all that can be undone, and its moon" {
+  keys = each("1w", "1wrw", "wwdd1dds")
+  trip = each("nb", "bn", "nnnnnnnnnn", "nsdd1b")
+  undos = "z".repeat(each(1, 2, 4))
+  expect screen_after(keys + trip) == screen_after(keys)
+  expect screen_after(keys + trip + undos) == screen_after(keys + undos)
+}
+
+test "undo and restart touch only the map on the desk" {
   expect screen_after("1wnz") == screen_after("n")
-  expect screen_after("wwdd1ddsnb") == screen_after("wwdd1ddsr")
+  expect screen_after("1wn{each("z", "r", "szz")}b") == screen_after("1w")
+}
+
+test "a refusal, a motion or a look at the other side is left behind with the map" {
+  expect screen_after("{each("1w1", "w1", "1w\t")}nb") == screen_after("1w")
 }
 
 test "Enter leaves a map only at its moon" { expect screen_after("w\r") == screen_after("w") }
@@ -195,8 +206,8 @@ test "all of each map fits on the screen, flat or folded, and Tab shows its othe
   state.come_to_rest()
 
   marks = Marks.of(state.screen())
-  hers = state.traveler.surface
-  paper = board.paper_picture(state.traveler, if is_peeking { hers.other() } else { hers })
+  hers = state.traveler().surface
+  paper = board.paper_picture(state.traveler(), if is_peeking { hers.other() } else { hers })
   moon = levels[number].moon.place
   (left, top) = (26 - paper.columns / 2, 10 - paper.rows / 2)
   for row in 0..paper.rows {
@@ -252,7 +263,7 @@ test "the only advice in a refusal is a key, and that key works" {
 
       name = advice.words().list()[1]
       press(edit trial, :char(if name == "Space" { ' ' } else { Char(name[0]) }))
-      expect trial.refusal is none and trial.traveler != state.traveler
+      expect trial.refusal is none and trial.traveler() != state.traveler()
     }
   }
 }
@@ -301,7 +312,7 @@ test "the title and the row of moons follow the maps, in whatever order they're 
 test "the screen has the whole panel, for her journey as it is now" {
   for state in along_route(each(0..levels.size)) {
     var strip = blank((panel.columns, 18))
-    panel.draw(edit strip, state.traveler, state.level().moon)
+    panel.draw(edit strip, state.traveler(), state.level().moon)
     (expected, marks) = (Marks.of(strip), Marks.of(state.screen()))
     for row in 0..strip.rows {
       for column in 0..strip.columns {
@@ -313,7 +324,7 @@ test "the screen has the whole panel, for her journey as it is now" {
 
 test "the moon's mark stays where it is while the paper turns" {
   var state = copy along_route(each(0..levels.size))[0]
-  (sheet, moon) = (state.traveler.sheet, state.level().moon.place)
+  (sheet, moon) = (state.traveler().sheet, state.level().moon.place)
   (column, row) = (27 - 2 * sheet.width + 4 * moon.x, 10 - sheet.height + 2 * moon.y)
   state.peek()
   for _ in 0..=state.frames.size {
@@ -325,15 +336,15 @@ test "the moon's mark stays where it is while the paper turns" {
 test "the tour makes one move at a time, and says how to stop it" {
   var player = Player.new()
   _ = player.press("?")
-  var seen: List<journey.Journey> = [player.state.traveler]
+  var seen: List<journey.Journey> = [player.state.traveler()]
   for _ in 0..200 {
     screen = player.wait(motion.frame_time)
     expect screen.contains("Press any key to take over") != screen.contains("She reaches up")
-    seen.push(player.state.traveler)
+    seen.push(player.state.traveler())
   }
 
   seen.dedup()
-  expect seen == along_route(0).map(state => state.traveler)
+  expect seen == along_route(0).map(state => copy state.traveler())
 }
 
 test "a motion's frames are shown in order" {

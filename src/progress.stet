@@ -1,0 +1,61 @@
+// All that has been done on one map: the attempt, what can be undone, and its moon.
+import ./journey { Journey, Move }
+import ./level { Level, is_start_of }
+
+pub type Mover = player | tour
+
+pub type Cause = move(Move, Mover) | restart
+
+// Where the moves since the last restart have led.
+pub data Attempt {
+  traveler: Journey,
+  // None of them was shown.
+  is_own: Bool = true,
+}
+
+// Something that can be undone.
+pub data Change { before: Attempt, cause: Cause }
+
+pub type Progress {
+  pub readonly map: Frozen<Level>,
+  // Every restart shares this one's paper.
+  pub readonly start: Journey,
+  pub readonly attempt: Attempt,
+  pub readonly earlier: List<Change> = [],
+  pub readonly is_earned: Bool = false,
+}
+  claim is_start_of(@start, @map) and @start.max_layers == @map.max_layers
+  // The paper takes as many layers as its map says, even after an undo.
+  claim @attempt.traveler.max_layers == @map.max_layers
+  claim every change in @earlier { change.before.traveler.max_layers == @map.max_layers }
+
+pub fn Progress.new(take map: Level) -> Progress {
+  start = map.begin()
+  Progress { map: Frozen.of(map), start, attempt: Attempt { traveler: start } }
+}
+
+pub fn Progress.is_at_moon(self) -> Bool { @map.moon.is_reached_by(@attempt.traveler) }
+
+// Fails if the move is refused.
+pub fn Progress.make(edit self, move: Move, mover: Mover) {
+  require not @is_at_moon()
+
+  after = @attempt.after(move, mover)
+  if after.is_own and @map.moon.is_reached_by(after.traveler) { @is_earned = true }
+  @earlier.push(Change { before: replace(edit @attempt, after), cause: :move(move, mover) })
+}
+
+fn Attempt.after(self, move: Move, mover: Mover) -> Attempt {
+  var traveler = @traveler
+  traveler.make(move)
+  Attempt { traveler, is_own: @is_own and mover is :player }
+}
+
+pub fn Progress.restart(edit self) {
+  fresh = Attempt { traveler: @start }
+  @earlier.push(Change { before: replace(edit @attempt, fresh), cause: :restart })
+}
+
+pub fn Progress.undo(edit self) {
+  if @earlier.pop() is some(change) { @attempt = change.before }
+}
