@@ -27,9 +27,15 @@ pub type App {
   claim every method {
     every number, kept in @maps { number == old @level_number or kept == (old @maps)[number] }
   }
-  // Only the player's own move earns a moon, and nothing takes one away.
+  // Only the player's own move earns a moon or changes a best.
   claim every method except [play, make] {
-    every number, kept in @maps { kept.is_earned == (old @maps)[number].is_earned }
+    every number, kept in @maps { kept.best == (old @maps)[number].best }
+  }
+  // Nothing takes a moon away, or makes a best worse.
+  claim every method {
+    every number, kept in old @maps {
+      if kept.best is some(before) { @maps[number].best is some(after) and after <= before }
+    }
   }
   // Looking, the passing of a motion and turning to another map change nothing on any map.
   claim every method except [play, make, start_tour, continue_tour, undo, restart] {
@@ -44,7 +50,7 @@ pub fn App.new() -> App {
   claim every number, kept in result.maps {
     is_start_of(kept.attempt.traveler, levels[number])
       and kept.earlier.is_empty()
-      and not kept.is_earned
+      and kept.best is none
   }
 
   App { level_number: 0, maps: levels.map(map => Frozen.of(Progress.new(map))) }
@@ -83,8 +89,14 @@ pub fn App.play(edit self, move: Move) {
   }
 
   claim not @is_peeking
-  claim @desk().is_earned
-    == ((old self).desk().is_earned or (is_heeded and @is_at_moon() and @desk().attempt.is_own))
+  claim if is_heeded and @is_at_moon() and @desk().attempt.is_own {
+    @desk().best == match (old self).desk().best {
+      some(best) if best < @desk().attempt.moves => best
+      else => @desk().attempt.moves
+    }
+  } else {
+    @desk().best == (old self).desk().best
+  }
 
   if @is_peeking { return @peek() }
   @make(move, :player)

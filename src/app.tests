@@ -1,33 +1,55 @@
 // What a player does on the first map. She keeps to its route, so that many attempts reach the
 // moon.
-type Action = play(Count) | watch(Count) | undo(Count) | restart | leave_and_return | refused_move
+type Action =
+  | play(Count)
+  | detour
+  | watch(Count)
+  | undo(Count)
+  | restart
+  | leave_and_return
+  | refused_move
+  | look
 
 type Count = Int where 0 <= it <= 9
 
 type Actions = List<Action> where it.size <= 12
 
-// A plain account of the attempts: who made each move of this one, and what undo would bring back.
-data Diary { attempt: List<Mover> = [], earlier: List<List<Mover>> = [], is_earned: Bool = false }
+// A move of a detour gets her no farther along the route.
+type Entry = own | shown | detour
 
-fn Diary.go_on_to(edit self, take attempt: List<Mover>) {
+// A plain account of the attempts: each move of this one, what undo would bring back, and the
+// length of each one that earned the moon.
+data Diary { attempt: List<Entry> = [], earlier: List<List<Entry>> = [], wins: List<Size> = [] }
+
+fn Diary.way_left(self) -> List<Move> {
+  copy levels[0].solution()[@attempt.count(entry => entry != :detour)..]
+}
+
+fn Diary.go_on_to(edit self, take attempt: List<Entry>) {
   @earlier.push(replace(edit @attempt, attempt))
-  if @attempt == List.filled(levels[0].route.size, Mover.player) { @is_earned = true }
+  if @way_left().is_empty() and not @attempt.has(:shown) { @wins.push(@attempt.size) }
 }
 
 // Does the same in the game and in the diary, and checks that they still agree.
 fn act(edit game: App, edit diary: Diary, action: Action) {
   route = levels[0].solution()
   match action {
-    :play(count) => for move in route[diary.attempt.size..].first_items(count) {
+    :play(count) => for move in diary.way_left().first_items(count) {
       game.play(move)
-      diary.go_on_to(diary.attempt + [Mover.player])
+      diary.go_on_to(diary.attempt + [Entry.own])
+    }
+    :detour => if diary.way_left() == route {
+      for move in [Move.walk(:north), :walk(:south)] {
+        game.play(move)
+        diary.go_on_to(diary.attempt + [Entry.detour])
+      }
     }
     :watch(count) => {
       game.start_tour()
       diary.go_on_to([])
       for _ in route.first_items(count) {
         game.continue_tour()
-        diary.go_on_to(diary.attempt + [Mover.tour])
+        diary.go_on_to(diary.attempt + [Entry.shown])
       }
 
       game.stop_tour()
@@ -48,10 +70,16 @@ fn act(edit game: App, edit diary: Diary, action: Action) {
       game.previous_level()
     }
     :refused_move => game.play(:punch)
+    :look => {
+      game.peek()
+      game.play(:walk(:north))  // This only turns the paper back.
+    }
   }
 
-  expect game.is_at_moon() == (diary.attempt.size == route.size)
-  expect game.maps[0].is_earned == diary.is_earned
+  expect game.is_at_moon() == diary.way_left().is_empty()
+  expect game.maps[0].is_earned() == not diary.wins.is_empty()
+  expect game.maps[0].attempt.moves == diary.attempt.size
+  expect game.maps[0].best == diary.wins.min()
 }
 
 test "a moon is earned exactly by an attempt that's all the player's own" (actions: Actions) {

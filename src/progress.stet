@@ -1,4 +1,4 @@
-// All that has been done on one map: the attempt, what can be undone, and its moon.
+// All that has been done on one map: the attempt, what can be undone, and its best.
 import ./journey { Journey, Move }
 import ./level { Level, is_start_of }
 
@@ -9,6 +9,7 @@ pub type Cause = move(Move, Mover) | restart
 // Where the moves since the last restart have led.
 pub data Attempt {
   traveler: Journey,
+  moves: Size = 0,
   // None of them was shown.
   is_own: Bool = true,
 }
@@ -22,7 +23,8 @@ pub type Progress {
   pub readonly start: Journey,
   pub readonly attempt: Attempt,
   pub readonly earlier: List<Change> = [],
-  pub readonly is_earned: Bool = false,
+  // The fewest moves of any attempt that has earned the moon.
+  pub readonly best: Size? = none,
 }
   claim is_start_of(@start, @map) and @start.max_layers == @map.max_layers
   // The paper takes as many layers as its map says, even after an undo.
@@ -34,6 +36,8 @@ pub fn Progress.new(take map: Level) -> Progress {
   Progress { map: Frozen.of(map), start, attempt: Attempt { traveler: start } }
 }
 
+pub fn Progress.is_earned(self) -> Bool { @best is not none }
+
 pub fn Progress.is_at_moon(self) -> Bool { @map.moon.is_reached_by(@attempt.traveler) }
 
 // Fails if the move is refused.
@@ -41,14 +45,17 @@ pub fn Progress.make(edit self, move: Move, mover: Mover) {
   require not @is_at_moon()
 
   after = @attempt.after(move, mover)
-  if after.is_own and @map.moon.is_reached_by(after.traveler) { @is_earned = true }
+  if after.is_own and @map.moon.is_reached_by(after.traveler) {
+    @best = min(after.moves, @best else after.moves)
+  }
+
   @earlier.push(Change { before: replace(edit @attempt, after), cause: :move(move, mover) })
 }
 
 fn Attempt.after(self, move: Move, mover: Mover) -> Attempt {
   var traveler = @traveler
   traveler.make(move)
-  Attempt { traveler, is_own: @is_own and mover is :player }
+  Attempt { traveler, moves: @moves + 1, is_own: @is_own and mover is :player }
 }
 
 pub fn Progress.restart(edit self) {

@@ -98,6 +98,7 @@ fn draw_screen(edit screen: Frame, state: App, palette: ColorSupport) {
   frame.put_frame(0, 1, desk)
   frame.put_frame(53, 1, strip)
   draw_title(edit frame, state)
+  draw_score(edit frame, state)
   draw_notice(edit frame, state)
   draw_words(edit frame, state)
   draw_keys(edit frame)
@@ -108,11 +109,19 @@ fn draw_title(edit frame: Frame, state: App) {
   frame.put(2, 0, "Fold and Walk  ", writing(art.faint))
   frame.append("{state.level_number + 1}. {state.level().title}", writing(art.chalk, is_bold: true))
   for number in 0..levels.size {
-    is_finished = state.maps[number].is_earned
+    is_finished = state.maps[number].is_earned()
     ink = if is_finished { art.moonlight } else { art.faint }
     style = Style { ..writing(ink), underline: number == state.level_number }
     frame.put(57 + 2 * number, 0, if is_finished { "●" } else { "○" }, style)
   }
+}
+
+// No map is tall enough to reach this row, the last of the desk.
+const score_row = 18
+
+fn draw_score(edit frame: Frame, state: App) {
+  frame.put(2, score_row, "Moves {state.desk().attempt.moves}", writing(art.chalk))
+  if state.desk().best is some(best) { frame.append("  Best {best}", writing(art.moonlight)) }
 }
 
 fn draw_notice(edit frame: Frame, state: App) {
@@ -128,9 +137,9 @@ fn draw_notice(edit frame: Frame, state: App) {
 fn draw_words(edit frame: Frame, state: App) {
   if state.is_at_moon() {
     frame.put(2, 20, "She reaches up, and the moon is paper too.", writing(art.moonlight, true))
-    next = if state.maps.all(kept => kept.is_earned) {
+    next = if state.maps.all(kept => kept.is_earned()) {
       "That makes all {levels.size} moons. She folds the map away and sleeps."
-    } else if state.desk().is_earned {
+    } else if state.desk().is_earned() {
       "Press Enter for the next map."
     } else {
       "That way was shown. Press r to earn this moon, or Enter for the next map."

@@ -104,7 +104,7 @@ test "a fold comes to rest by itself, or at once at the next key" {
   var player = Player.new()
   moving = player.press("1")
   at_rest = player.wait(1s)
-  expect at_rest != moving and at_rest == screen_after("1ad")
+  expect at_rest != moving and at_rest == screen_after("1ad").replace("Moves 3", "Moves 1")
   expect player.session.next_timeout() is none
 }
 
@@ -500,4 +500,46 @@ test "no bracket hangs by her head at the moon, and Tab shows the whole mark" {
 
   _ = player.press("\t")
   expect player.wait(1s).contains("(☾2)")
+}
+
+// The words of the score, such as "Moves 5 Best 8".
+fn score(screen: Str) -> Text {
+  screen.lines()[score_row].first_bytes(52).words().list().join(" ")
+}
+
+test "each kind of move counts one, and a refusal or a look counts nothing" {
+  (keys, moves) = each(
+    ("", 0),
+    ("w", 1),
+    ("1", 1),
+    ("1u", 2),
+    ("bp", 1),
+    ("bp ", 2),
+    ("wup 2", 1),
+    ("w\t\t", 1),
+    ("w\tw", 1),
+    ("wwr", 0),
+    ("wwrwzz", 2),
+    ("wwdd1nsdd1b", 5),
+  )
+
+  expect score(screen_after(keys)) == "Moves {moves}"
+}
+
+test "the best is the fewest moves that have earned the moon" {
+  var player = Player.new()
+  expect score(player.watch()) == "Moves 8"
+  expect score(player.press("radwwdd1dds")) == "Moves 10 Best 10"
+  expect score(player.watch()) == "Moves 8 Best 10"
+  expect score(player.press("rwwdd1ddsaa")) == "Moves 8 Best 8"
+  expect score(player.press("radadwwdd1dds")) == "Moves 12 Best 8"
+  expect score(player.press("n")) == "Moves 0"
+}
+
+test "the score's row of the desk is free on every map" {
+  for state in along_route(each(0..levels.size)) {
+    var desk = Frame.new((52, 18))
+    board.draw(edit desk, state.traveler(), state.surface_shown(), state.level().moon, :true_color)
+    expect desk.runs()[score_row - 1].is_empty()
+  }
 }
