@@ -7,6 +7,7 @@ import ./motion
 import ./picture { Picture }
 import ./progress { Cause, Change, Mover, Progress }
 import ./rules
+import ./save_format { Saved }
 
 pub type App {
   pub readonly level_number: Size,
@@ -54,6 +55,18 @@ pub fn App.new() -> App {
   }
 
   App { level_number: 0, maps: levels.map(map => Frozen.of(Progress.new(map))) }
+}
+
+pub fn App.saved(self) -> Saved {
+  Saved { level_number: @level_number, maps: @maps.map(kept => kept.record()) }
+}
+
+pub fn App.restore(saved: Saved) -> App {
+  maps = List.filled_by(levels.size, number => {
+    Frozen.of(Progress.restore(levels[number], saved.maps[number]))
+  })
+
+  App { level_number: saved.level_number, maps }
 }
 
 pub fn App.level(self) -> read Level { levels[@level_number] }

@@ -1,3 +1,6 @@
+import random
+import ./paper_model { random_move }
+
 // What a player does on the first map. She keeps to its route, so that many attempts reach the
 // moon.
 type Action =
@@ -7,6 +10,7 @@ type Action =
   | undo(Count)
   | restart
   | leave_and_return
+  | reopen
   | refused_move
   | look
 
@@ -28,6 +32,10 @@ fn Diary.way_left(self) -> List<Move> {
 fn Diary.go_on_to(edit self, take attempt: List<Entry>) {
   @earlier.push(replace(edit @attempt, attempt))
   if @way_left().is_empty() and not @attempt.has(:shown) { @wins.push(@attempt.size) }
+}
+
+fn App.reopened(self) -> App {
+  App.restore(save_format.decode(save_format.encode(@saved())))
 }
 
 // Does the same in the game and in the diary, and checks that they still agree.
@@ -69,6 +77,7 @@ fn act(edit game: App, edit diary: Diary, action: Action) {
       for _ in 0..3 { game.undo() }
       game.previous_level()
     }
+    :reopen => game = game.reopened()
     :refused_move => game.play(:punch)
     :look => {
       game.peek()
@@ -86,4 +95,22 @@ test "a moon is earned exactly by an attempt that's all the player's own" (actio
   var game = App.new(), diary = Diary {}
   for action in actions { act(edit game, edit diary, action) }
   act(edit game, edit diary, :play(9))
+}
+
+test "a long sitting on all the maps comes back from its save, with the paper at rest" {
+  var rng = random.new(each(0..4)), game = App.new()
+  for _ in 0..20 {
+    for _ in 0..40 {
+      match rng.below(20) {
+        0 => game.next_level()
+        1 => game.start_tour()
+        2 => game.undo()
+        3 => game.peek()
+        4..=7 => game.continue_tour()
+        else => game.play(random_move(edit rng))
+      }
+    }
+
+    expect game.reopened() == App { level_number: game.level_number, maps: game.maps }
+  }
 }

@@ -66,3 +66,25 @@ pub fn Progress.restart(edit self) {
 pub fn Progress.undo(edit self) {
   if @earlier.pop() is some(change) { @attempt = change.before }
 }
+
+// What's saved of a map. It has moves and not positions, since the map may be redrawn.
+pub data Record { causes: List<Cause>, best: Size? }
+
+pub fn Progress.record(self) -> Record {
+  Record { causes: @earlier.map(change => change.cause), best: @best }
+}
+
+// Makes the kept moves again. If they can't all be made, only the best is kept.
+pub fn Progress.restore(take map: Level, record: Record) -> Progress {
+  afresh = Progress { ..Progress.new(map), best: record.best }
+  var progress = copy afresh
+  for cause in record.causes {
+    match cause {
+      :move(_, _) if progress.is_at_moon() => return afresh
+      :move(move, mover) => progress.make(move, mover) catch _ { return afresh }
+      :restart => progress.restart()
+    }
+  }
+
+  progress
+}

@@ -1,0 +1,45 @@
+import ./atlas { levels }
+import ./geometry { Place }
+import ./level { Moon }
+
+// She makes this many moves of the first map's route, restarts, and takes a step.
+fn played(moves: Size) -> Progress {
+  var progress = Progress.new(levels[0])
+  for move in levels[0].solution()[..moves] { progress.make(move, :player) }
+  progress.restart()
+  progress.make(:walk(:west), :player)
+  progress
+}
+
+// The first map, with its moon two steps along the route.
+fn with_nearer_moon() -> Level {
+  Level { ..levels[0], moon: Moon { place: Place { x: 1, y: 1 }, height: 1 } }
+}
+
+test "a map that no longer takes all its kept moves starts afresh, and keeps its best" {
+  redrawn = each(
+    Level { ..levels[0], drawing: levels[0].drawing.replace("T...~~", "T.#.~~") },
+    Level { ..levels[0], creases: [] },
+    with_nearer_moon(),  // She can't walk on from the moon.
+  )
+
+  before = played(each(7, 8))
+  after = Progress.restore(redrawn, before.record())
+  expect after.attempt == Attempt { traveler: redrawn.begin() } and after.earlier.is_empty()
+  expect after.best == before.best
+}
+
+test "moves that can still be made are made on the new drawing" {
+  redrawn = Level { ..levels[0], drawing: levels[0].drawing.replace("TT.....TTT", "TT..#..TTT") }
+  before = played(8)
+  var after = Progress.restore(redrawn, before.record())
+  expect after.record() == before.record()
+
+  after.undo()
+  after.undo()
+  expect after.is_at_moon() and after.attempt.traveler.sheet == redrawn.begin().sheet
+}
+
+test "the player's kept moves earn a moon that they now reach" {
+  expect Progress.restore(with_nearer_moon(), played(2).record()).best == 2
+}
