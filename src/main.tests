@@ -1,10 +1,17 @@
 // These tests run the real main on a fake terminal. Time is simulated, so waiting takes no time.
 import sockets { FakeSignals }
-import system { FakeEnv, FakeLog, FakeStdin, FakeStdout }
+import system { FakeDisk, FakeEnv, FakeLog, FakeStdin, FakeStdout }
 import unix { FakeTerminal }
 import extra/tui
 
-with Env = FakeEnv.new(),
+fn with_home() -> FakeEnv {
+  var env = FakeEnv.new()
+  env.vars["HOME"] = "/home/player"
+  env
+}
+
+with Env = with_home(),
+  Fs, Disk, FileInfo, FileControl = FakeDisk.new(),
   Log = FakeLog.new(),
   Signals = FakeSignals.new(),
   Stdin = FakeStdin { input: [], stays_open: true },
@@ -72,4 +79,13 @@ test "with 16 colors, walls and water have patterns, and the key help isn't dark
 
   help = runs.last_where(run => run.text.contains("walk")) else panic("there's no key help")
   expect help.style.color != :blue and help.style.background == :black
+}
+
+test "--no-save neither reads the save nor writes anything" {
+  run_as_written()
+  Env.arguments = ["--no-save"]
+  Fs.files["/home/player/.local/state/fold-and-walk/save"] = []
+  Stdin.after(1s, "wwdd1dds")
+  Stdin.after(3s, "q")
+  expect main() == 0 and Fs.changes_tried == 0
 }
