@@ -57,6 +57,9 @@ pub fn App.new() -> App {
   App { level_number: 0, maps: levels.map(map => Frozen.of(Progress.new(map))) }
 }
 
+// The game without what a save leaves out.
+pub fn App.at_rest(self) -> App { App { level_number: @level_number, maps: @maps } }
+
 pub fn App.saved(self) -> Saved {
   Saved { level_number: @level_number, maps: @maps.map(kept => kept.record()) }
 }

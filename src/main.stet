@@ -5,9 +5,11 @@ import cli
 import io
 import screen_io { ScreenIo }
 import settings
+import tasks
 import terminal
 import extra/term_ui as ui
 import ./app { App }
+import ./autosave { Autosave }
 import ./store { Problem, Store }
 import ./view
 
@@ -22,37 +24,44 @@ Options is cli.Cli { save as "--save DIR" }
 // How long the program has to finish after a signal such as SIGTERM.
 const time_to_stop = 5s
 
+fn run_view(edit app: App) -> ui.Ending {
+  options = ui.Options { uses_mouse: false, redraw_on: autosave.status_changed }
+  ui.run(edit app, options, (edit draft, edit provider) => with ui.View = edit provider {
+    view.show(edit draft, ScreenIo.size(), ScreenIo.palette(), Autosave.failure() is not none)
+    Autosave.offer(draft)
+  })
+}
+
 // Takes over the terminal, runs the view until it ends, saves, and then puts the terminal back.
-fn play(take app: App, keeper: Store?) -> u8 {
-  var failure: io.Error? = none
-  at_start = app.saved()
+fn run_on_screen(edit app: App, keeper: Store?) -> ui.Ending {
   (ending, received) = terminal.full_screen(time_to_stop, screen => with ScreenIo = screen.io() {
-    how = run_view(edit app)
+    how = tasks.cancel_when(() => run_view(edit app), () => autosave.keep_up(keeper))
 
     // Signals are still caught here, so one that comes just after q can't cut this short.
-    if keeper is some(kept) and app.saved() != at_start {
-      as_cleanup(() => kept.save(app.saved())) catch e { failure = e }
-    }
-
+    as_cleanup(() => autosave.catch_up(keeper, app))
     how
-  }) catch e {
-    return io.report(1, "fold-and-walk: can't use the terminal: {e}")
-  }
+  })
 
   // If a signal stopped the program, it exits by that signal once main has returned.
   if received is some(signal) { Signals.exit_with_signal(signal) }
-  if failure is some(e) { Log.line("fold-and-walk: couldn't save {e}") }
-  match ending {
-    :quit => if failure is none { 0 } else { 1 }
-    :interrupted => 130  // as a shell reports Ctrl-C
-  }
+  ending
 }
 
-fn run_view(edit app: App) -> ui.Ending {
-  options = ui.Options { uses_mouse: false }
-  ui.run(edit app, options, (edit draft, edit provider) => with ui.View = edit provider {
-    view.show(edit draft, ScreenIo.size(), ScreenIo.palette())
-  })
+fn play(take app: App, keeper: Store?) -> u8 {
+  with Autosave = autosave.Status.new(app) {
+    ending: ui.Ending? = run_on_screen(edit app, keeper) catch e {
+      Log.line("fold-and-walk: can't use the terminal: {e}")
+      none
+    }
+
+    failure = Autosave.failure()
+    if failure is some(e) { Log.line("fold-and-walk: couldn't save {e}") }
+    match ending {
+      some(:quit) => if failure is none { 0 } else { 1 }
+      some(:interrupted) => 130  // as a shell reports Ctrl-C
+      none => 1
+    }
+  }
 }
 
 fn save_folder(options: Options) -> Path {

@@ -2,41 +2,42 @@
 import file_details
 import extra/tui
 import server/scenarios {
-  HostProcess, becomes_true, main_host, read_file_bytes, run_command, start_command, wait,
-  write_file,
+  HostProcess, becomes_true, main_host, read_file_bytes, run_command, set_disk_fault, start_command,
+  wait, write_file,
 }
 import ./main
+import ./save_format
 
 // A game that's running on a terminal.
-pub data Sitting { process: HostProcess }
+data Sitting { process: HostProcess }
 
-pub fn Sitting.new(arguments: Str = "--save kept") -> Sitting {
+fn Sitting.new(arguments: Str = "--save kept") -> Sitting {
   sitting = Sitting { process: start_command(arguments, has_terminal: true) }
   expect becomes_true(1s, () => sitting.shows("Fold and Walk"))
   sitting
 }
 
-pub fn Sitting.screen(self) -> Text {
+fn Sitting.screen(self) -> Text {
   var pane = tui.Pane.new(80, 24, 0)
   _ = pane.push(@process.terminal_output().bytes)
   pane.frame(0).text()
 }
 
-pub fn Sitting.shows(self, words: Str) -> Bool { @screen().contains(words) }
+fn Sitting.shows(self, words: Str) -> Bool { @screen().contains(words) }
 
 // The words below the paper, such as "Moves 5 Best 8".
-pub fn Sitting.score(self) -> Text {
+fn Sitting.score(self) -> Text {
   @screen().lines()[18].first_bytes(52).words().list().join(" ")
 }
 
 // Types the keys, and returns the score.
-pub fn Sitting.press(self, keys: Str) -> Text {
+fn Sitting.press(self, keys: Str) -> Text {
   @process.type_text(keys)
   wait(20ms)
   @score()
 }
 
-pub fn Sitting.quit(self) -> Int? {
+fn Sitting.quit(self) -> Int? {
   @process.type_text("q")
   @process.wait_for_exit(5s)
 }
@@ -182,5 +183,110 @@ test "--help gives both options, which can't be given together" with scenarios {
     help = run_command("--help").stdout
     expect help.contains("--save DIR") and help.contains("--no-save")
     expect run_command("--save kept --no-save").exit_code == 2
+  })
+}
+
+test "a kill loses nothing that's a second old, and the look isn't kept" with scenarios {
+  scenarios.run(main.main, autostart: false, () => {
+    killed = Sitting.new()
+    for keys in ["nnnnnn", "ddsddddp s1", "\t"] { _ = killed.press(keys) }
+    killed.process.resize(each(80, 79), 24)  // A small window stops the game's timers.
+    wait(900ms)
+    killed.process.signal(:kill)
+
+    game = Sitting.new()
+    expect game.shows("7. Down the Well") and not game.shows("This is the other side")
+    expect game.score() == "Moves 11" and game.shows("Punches 0")
+    expect game.press("aa") == "Moves 13 Best 13" and game.shows("●")
+    expect game.press("zzzzzz") == "Moves 7 Best 13"
+    expect game.shows("Punches 1")
+    expect game.press("a") == "Moves 8 Best 13" and not game.shows("▗██▖")  // She hid no hole.
+  })
+}
+
+test "keys that keep coming don't put off the save" with scenarios {
+  scenarios.run(main.main, autostart: false, () => {
+    game = Sitting.new()
+    for moves in 1..=30 {
+      game.process.type_text(if moves % 2 == 1 { "a" } else { "d" })
+      wait(100ms)
+      if moves >= 10 {
+        saved = save_format.decode(read_file_bytes("kept/save") else []) catch e { panic("{e}") }
+        expect saved.maps[0].causes.size > moves - 10
+      }
+    }
+  })
+}
+
+test "q, Ctrl-C, SIGTERM and a closed terminal lose nothing, even during a save" with scenarios {
+  scenarios.run(main.main, autostart: false, () => {
+    game = Sitting.new()
+    if each(false, true) { set_disk_fault(:slow(30ms)) }
+    for keys in ["w", "wd"] { _ = game.press(keys) }
+    expect becomes_true(1s, () => game.score() == "Moves 3")
+    match each(0..5) {
+      0 => game.process.type_text("q")
+      1 => game.process.type_text("\x03")
+      2 => game.process.signal(:term)
+      3 => game.process.signal(:hup)
+      else => game.process.close_input()
+    }
+
+    expect game.process.wait_for_exit(5s) is not none
+    expect Sitting.new().score() == "Moves 3"
+  })
+}
+
+test "play goes on while saving fails, and the screen and the exit say so" with scenarios {
+  scenarios.run(main.main, autostart: false, () => {
+    game = Sitting.new()
+    _ = game.press("ww")
+    wait(2s)
+    set_disk_fault(:full)
+    _ = game.press("d")
+    expect becomes_true(2s, () => game.score() == "Moves 3 Not saved")
+
+    set_disk_fault(:ok)
+    _ = game.press("d")
+    expect becomes_true(2s, () => game.score() == "Moves 4")
+
+    set_disk_fault(:full)
+    game.process.type_text("1")
+    expect game.quit() == 1 and game.shows(`couldn't save "kept/save"`)
+
+    set_disk_fault(:ok)
+    expect Sitting.new().score() == "Moves 4"
+  })
+}
+
+test "a save that failed is tried again on leaving" with scenarios {
+  scenarios.run(main.main, autostart: false, () => {
+    var game = Sitting.new()
+    set_disk_fault(:full)
+    _ = game.press("w")
+    wait(5s)
+    expect game.score() == "Moves 1 Not saved"
+
+    set_disk_fault(:ok)
+    game.reopen()
+    expect game.score() == "Moves 1"
+  })
+}
+
+test "whatever fails, the save is whole, and it's the latest if q exits with 0" with scenarios {
+  scenarios.run(main.main, autostart: false, () => {
+    var game = Sitting.new()
+    _ = game.press("w")
+    game.reopen()
+    exit_code = simulate(() => {
+      game.process.type_text("w")
+      wait(1s)
+      game.process.type_text("dq")
+      game.process.wait_for_exit(1m)
+    })
+
+    if exit_code is none { game.process.signal(:kill) }
+    score = Sitting.new().score()
+    expect score == "Moves 3" or (exit_code != 0 and score is "Moves 1" | "Moves 2")
   })
 }

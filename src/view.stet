@@ -21,7 +21,12 @@ fn has_room(window: (Int, Int)) -> Bool { window.0 >= columns and window.1 >= ro
 // This runs again after every key or timer, so it changes the state only inside a handler.
 // It's told the window's size, since `ui.with_size` still gives the old one to a timer that falls
 // due at a resize.
-pub fn show(edit state: App, window: (Int, Int), palette: ColorSupport) {
+pub fn show(
+  edit state: App,
+  window: (Int, Int),
+  palette: ColorSupport,
+  has_save_failed: Bool = false,
+) {
   claim if window.0 < 80 or window.1 < 24 { identical(state, old state) }
 
   ui.intercept_keys(event => {
@@ -31,7 +36,7 @@ pub fn show(edit state: App, window: (Int, Int), palette: ColorSupport) {
   })
 
   if has_room(window) { run_timers(edit state) }
-  ui.canvas((edit frame) => draw_screen(edit frame, state, palette))
+  ui.canvas((edit frame) => draw_screen(edit frame, state, palette, has_save_failed))
 }
 
 fn run_timers(edit state: App) {
@@ -79,11 +84,17 @@ fn blank(size: (Int, Int)) -> Frame {
   frame
 }
 
-fn draw_screen(edit screen: Frame, state: App, palette: ColorSupport) {
+fn draw_screen(
+  edit screen: Frame,
+  state: App,
+  palette: ColorSupport,
+  has_save_failed: Bool = false,
+) {
   screen = blank((screen.columns, screen.rows))
   if not has_room((screen.columns, screen.rows)) {
     screen.put(0, 0, "The map needs {columns} by {rows}.", writing(art.chalk))
     screen.put(0, 1, "Enlarge the window, or press q.", writing(art.faint))
+    if has_save_failed { warn_not_saved(edit screen, 0, 2) }
     return
   }
 
@@ -99,6 +110,7 @@ fn draw_screen(edit screen: Frame, state: App, palette: ColorSupport) {
   frame.put_frame(53, 1, strip)
   draw_title(edit frame, state)
   draw_score(edit frame, state)
+  if has_save_failed { warn_not_saved(edit frame, 41, score_row) }
   draw_notice(edit frame, state)
   draw_words(edit frame, state)
   draw_keys(edit frame)
@@ -122,6 +134,10 @@ const score_row = 18
 fn draw_score(edit frame: Frame, state: App) {
   frame.put(2, score_row, "Moves {state.desk().attempt.moves}", writing(art.chalk))
   if state.desk().best is some(best) { frame.append("  Best {best}", writing(art.moonlight)) }
+}
+
+fn warn_not_saved(edit frame: Frame, column: Int, row: Int) {
+  frame.put(column, row, "Not saved", writing(art.warning, true))
 }
 
 fn draw_notice(edit frame: Frame, state: App) {

@@ -543,3 +543,10 @@ test "the score's row of the desk is free on every map" {
     expect desk.runs()[score_row - 1].is_empty()
   }
 }
+
+test "a failed save is shown, even in a window that's too small" {
+  var screen = Frame.new(each((80, 24), (79, 24)))
+  has_save_failed = each(false, true)
+  draw_screen(edit screen, App.new(), :true_color, has_save_failed)
+  expect screen.text().contains("Not saved") == has_save_failed
+}
