@@ -154,6 +154,12 @@ test "the game doesn't start without a folder to write in and a save that it can
     main_host()
       .run_function(() => file_details.make_folder("closed", 0o555) catch e { panic("{e}") })
     expect_refusal("--save closed", `can't use the folder closed: access is denied`)
+
+    main_host().run_function(() => file_details.make_pipe("save", 0o600) catch e { panic("{e}") })
+    expect_refusal(
+      "--save .",
+      `can't read the save "./save": it's a pipe, a socket or a device that can't be used here`,
+    )
   })
 }
 

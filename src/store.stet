@@ -1,4 +1,5 @@
 // The folder that keeps the save, which only one game uses at a time.
+import file_details
 import io
 import system
 import ./save_format { Damage, Saved }
@@ -45,7 +46,8 @@ fn prepare(path: Path) {
 
 // Returns none if there's no save yet.
 pub fn Store.load(self) -> Saved? {
-  file = io.read(@file) catch e {
+  // `io.read` would wait forever on a pipe.
+  file = file_details.open_regular_file(@file).read_all() catch e {
     if e.reason is :missing { return none }
     fail Problem.unreadable(e)
   }
