@@ -1,5 +1,6 @@
 // A Session runs the view with no terminal.
 import ./journey { Move }
+import ./progress
 import ./scenes { Marks }
 
 data Player { state: App, session: ui.Session, size: (Int, Int) }
@@ -549,4 +550,17 @@ test "a failed save is shown, even in a window that's too small" {
   has_save_failed = each(false, true)
   draw_screen(edit screen, App.new(), :true_color, has_save_failed)
   expect screen.text().contains("Not saved") == has_save_failed
+}
+
+test "five digits of each score fit beside the warning, and cover nothing" {
+  var saved = App.new().saved()
+  saved.maps[0].best = 88_888
+  saved.maps[0].causes = List.filled_by(10_000, at => {
+    progress.Cause.move(:walk(if at % 2 == 0 { :west } else { :east }), :player)
+  })
+
+  var screen = Frame.new((80, 24))
+  draw_screen(edit screen, App.restore(saved), :true_color, has_save_failed: true)
+  words = "Moves 10000  Best 88888".pad_end(39) + "Not saved"
+  expect screen.text() == screen_after("wwdd1ddsr").replace("Moves 0  Best 8", words)
 }

@@ -1,41 +1,19 @@
-// Types into the built program, PROGRAM, on a terminal of its own, and checks what it draws.
+// Types into the built program, PROGRAM, and checks what it draws.
 //
-// Keep this to starting, one map and quitting. Test whole screens with a ui.Session.
-import exec
-import net
+// Keep this to starting, one map, quitting and coming back. Test whole screens with a ui.Session.
 import settings
-import tasks
-import extra/tui
-
-// Plays the program's output on `screen`, which is a terminal emulator, until that shows `text`.
-fn wait_for(terminal: net.Conn, edit screen: tui.Pane, text: Str) {
-  while not screen.frame(0).text().contains(text) {
-    output = tasks.limit_waits(10s, () => terminal.next()) catch _ { none }
-    _ = screen.push(output else panic("it didn't show {text}, but {screen.frame(0).text()}"))
-  }
-}
+import ./game { Game }
 
 fn main() {
   program = settings.text("PROGRAM") else panic("PROGRAM isn't set")
-  options = exec.Start {
-    input: :terminal,
-    output: :terminal,
-    rows: 24,
-    columns: 80,
-    input_permit: exec.any_input(),
-  }
+  var first = Game.start("{program} --save kept")
+  first.press("", "The Moon over the Lake")
+  first.press("wwdd1dds", "She reaches up")
+  first.press("\r", "The Bridge on the Back")
+  first.quit()
 
-  :started(child) = exec.start("{program} --no-save", options) else panic("it didn't start")
-  terminal = Exec.stream(child, :input) else panic("it has no terminal")
-  var screen = tui.Pane.new(80, 24, 0)
-  wait_for(terminal, edit screen, "The Moon over the Lake")
-  terminal.add("wwdd1dds".bytes)
-  wait_for(terminal, edit screen, "She reaches up")
-  terminal.add("\r".bytes)
-  wait_for(terminal, edit screen, "The Bridge on the Back")
-  terminal.add("q".bytes)
-
-  // Read to the end, since it can't end while the terminal's buffer is full.
-  while tasks.limit_waits(10s, () => terminal.next()) is not none {}
-  if not exec.wait_for_end(child) is :exited(0) { panic("it didn't end cleanly") }
+  var second = Game.start("{program} --save kept")
+  second.press("", "The Bridge on the Back")
+  second.press("b", "Moves 8  Best 8")
+  second.quit()
 }
