@@ -198,6 +198,8 @@ pub fn App.next_level(edit self) { @open((@level_number + 1) % levels.size) }
 pub fn App.previous_level(edit self) { @open((@level_number - 1).floor_mod(levels.size)) }
 
 fn App.open(edit self, level_number: Size) {
+  require level_number < levels.size
+
   claim @level_number == level_number
 
   self = App { level_number, maps: @maps }

@@ -42,7 +42,7 @@ pub fn Progress.is_at_moon(self) -> Bool { @map.moon.is_reached_by(@attempt.trav
 
 // Fails if the move is refused.
 pub fn Progress.make(edit self, move: Move, mover: Mover) {
-  require not @is_at_moon()
+  proved require not @is_at_moon()
 
   after = @attempt.after(move, mover)
   if after.is_own and @map.moon.is_reached_by(after.traveler) {
