@@ -72,6 +72,15 @@ pub fn App.restore(saved: Saved) -> App {
   App { level_number: saved.level_number, maps }
 }
 
+// A save can always be read, and brings back the desk's map and all that was done on every map.
+pub fn restoring_undoes_saving(game: App) -> Bool {
+  claim succeeds and result
+
+  file = save_format.encode(game.saved())
+  restored = App.restore(save_format.decode(file))
+  restored.level_number == game.level_number and restored.maps == game.maps
+}
+
 pub fn App.level(self) -> read Level { levels[@level_number] }
 
 // What has been done on the map that's on the desk.

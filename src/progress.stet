@@ -1,6 +1,6 @@
 // All that has been done on one map: the attempt, what can be undone, and its best.
 import ./journey { Journey, Move }
-import ./level { Level, is_start_of }
+import ./level { Level, Moon, is_start_of }
 
 pub type Mover = player | tour
 
@@ -30,6 +30,62 @@ pub type Progress {
   // The paper takes as many layers as its map says, even after an undo.
   claim @attempt.traveler.max_layers == @map.max_layers
   claim every change in @earlier { change.before.traveler.max_layers == @map.max_layers }
+  // The history is true: it begins at the map's start, and each change led to the next attempt.
+  claim @start == @map.begin()
+  claim attempt_at(@earlier, @attempt, 0) == Attempt { traveler: @start }
+  claim every at, change in @earlier {
+    leads_to(change, attempt_at(@earlier, @attempt, at + 1), @map.moon, @start)
+      and is_scored(change.cause, attempt_at(@earlier, @attempt, at + 1), @map.moon, @best)
+  }
+
+// The attempt as it was after this many of the changes.
+spec fn attempt_at(earlier: [Change], latest: Attempt, count: Int) -> Attempt {
+  if 0 <= count < earlier.size { earlier[count].before } else { latest }
+}
+
+spec fn leads_to(change: Change, after: Attempt, moon: Moon, start: Journey) -> Bool {
+  match change.cause {
+    :move(move, mover) => not moon.is_reached_by(change.before.traveler)
+      and outcome(change.before.traveler, move) == after.traveler
+      and after.moves == change.before.moves + 1
+      and after.is_own == (change.before.is_own and mover is :player)
+    :restart => after == Attempt { traveler: start }
+  }
+}
+
+// If this move earned the moon, the best has taken it into account.
+spec fn is_scored(cause: Cause, after: Attempt, moon: Moon, best: Size?) -> Bool {
+  if cause is :move(_, _) and after.is_own and moon.is_reached_by(after.traveler) {
+    is_no_worse(best, after.moves)
+  }
+}
+
+spec fn is_no_worse(best: Size?, other: Size?) -> Bool {
+  if other is some(moves) { best is some(fewest) and fewest <= moves }
+}
+
+fn moved(take traveler: Journey, move: Move) -> Journey {
+  traveler.make(move)
+  traveler
+}
+
+// For claims, which can't catch a refusal.
+fn outcome(traveler: Journey, move: Move) -> Journey? {
+  moved(traveler, move) catch _ { none }
+}
+
+// An attempt is the moves since the last restart, and is the player's own if none was shown.
+pub proof fn attempts_are_counted_truly(kept: Progress, count: Size) {
+  require count <= kept.earlier.size
+
+  spec attempt = attempt_at(kept.earlier, kept.attempt, count)
+  spec first = count - attempt.moves
+  claim first == 0 or (first > 0 and kept.earlier[first - 1].cause is :restart)
+  claim every at in first..count { kept.earlier[at].cause is :move(_, _) }
+  claim attempt.is_own == every at in first..count { kept.earlier[at].cause is :move(_, :player) }
+
+  if count > 0 { attempts_are_counted_truly(kept, count - 1) }
+}
 
 pub fn Progress.new(take map: Level) -> Progress {
   start = map.begin()
@@ -53,8 +109,7 @@ pub fn Progress.make(edit self, move: Move, mover: Mover) {
 }
 
 fn Attempt.after(self, move: Move, mover: Mover) -> Attempt {
-  var traveler = @traveler
-  traveler.make(move)
+  traveler = moved(@traveler, move)
   Attempt { traveler, moves: @moves + 1, is_own: @is_own and mover is :player }
 }
 
@@ -74,11 +129,41 @@ pub fn Progress.record(self) -> Record {
   Record { causes: @earlier.map(change => change.cause), best: @best }
 }
 
+spec fn is_record_of(kept: Progress, map: Level, record: Record) -> Bool {
+  kept.map.value == map and record.best == kept.best and has_causes(kept.earlier, record.causes)
+}
+
+spec fn has_causes(earlier: [Change], causes: [Cause]) -> Bool {
+  causes.size == earlier.size and every at, change in earlier { causes[at] == change.cause }
+}
+
 // Makes the kept moves again. If they can't all be made, only the best is kept.
-pub fn Progress.restore(take map: Level, record: Record) -> Progress {
+pub fn Progress.restore(map: Level, record: Record) -> Progress {
+  claim result.map.value == map
+
+  // On a map that hasn't been redrawn, everything comes back as it was.
+  claim every kept: Progress {
+    if is_record_of(kept, map, record) { result == kept }
+  }
+
+  // On any map, either all the moves are kept or none is, and the best gets no worse.
+  claim has_causes(result.earlier, record.causes)
+    or (result.earlier.is_empty() and result.best == record.best)
+  claim is_no_worse(result.best, record.best)
+
   afresh = Progress { ..Progress.new(map), best: record.best }
   var progress = copy afresh
-  for cause in record.causes {
+  for at, cause in record.causes {
+    invariant progress.map == afresh.map and is_no_worse(progress.best, record.best)
+    invariant has_causes(progress.earlier, record.causes[..at])
+    invariant every kept: Progress {
+      if is_record_of(kept, map, record) {
+        progress.earlier == kept.earlier[..at]
+          and progress.attempt == attempt_at(kept.earlier, kept.attempt, at)
+          and progress.best == kept.best
+      }
+    }
+
     match cause {
       :move(_, _) if progress.is_at_moon() => return afresh
       :move(move, mover) => progress.make(move, mover) catch _ { return afresh }
