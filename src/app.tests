@@ -18,15 +18,15 @@ type Count = Int where 0 <= it <= 9
 
 type Actions = List<Action> where it.size <= 12
 
-// A move of a detour gets her no farther along the route.
-type Entry = own | shown | detour
+// A move along the route, or the player's step back along it.
+type Entry = own | shown | back
 
 // A plain account of the attempts: each move of this one, what undo would bring back, and the
 // length of each one that earned the moon.
 data Diary { attempt: List<Entry> = [], earlier: List<List<Entry>> = [], wins: List<Size> = [] }
 
 fn Diary.way_left(self) -> List<Move> {
-  copy levels[0].solution()[@attempt.count(entry => entry != :detour)..]
+  copy levels[0].solution()[@attempt.size - 2 * @attempt.count(entry => entry is :back)..]
 }
 
 fn Diary.go_on_to(edit self, take attempt: List<Entry>) {
@@ -47,9 +47,9 @@ fn act(edit game: App, edit diary: Diary, action: Action) {
       diary.go_on_to(diary.attempt + [Entry.own])
     }
     :detour => if diary.way_left() == route {
-      for move in [Move.walk(:north), :walk(:south)] {
+      for (move, entry) in [(route[0], Entry.own), (Move.walk(:south), Entry.back)] {
         game.play(move)
-        diary.go_on_to(diary.attempt + [Entry.detour])
+        diary.go_on_to(diary.attempt + [entry])
       }
     }
     :watch(count) => {
@@ -113,4 +113,10 @@ test "a long sitting on all the maps comes back from its save, with the paper at
 
     expect game.reopened() == App { level_number: game.level_number, maps: game.maps }
   }
+}
+
+test "half a detour that's undone isn't counted" {
+  var game = App.new(), diary = Diary {}
+  for action in [Action.detour, :undo(1), :play(9)] { act(edit game, edit diary, action) }
+  expect game.desk().best == 8
 }
