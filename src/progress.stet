@@ -1,4 +1,4 @@
-// All that has been done on one map: the attempt, what can be undone, and its best.
+// All that has been done on one map: the attempt, what can be undone and redone, and its best.
 import ./journey { Journey, Move }
 import ./level { Level, Moon, is_start_of }
 
@@ -17,12 +17,17 @@ pub data Attempt {
 // Something that can be undone.
 pub data Change { before: Attempt, cause: Cause }
 
+// Something that can be redone.
+pub data Undone { cause: Cause, after: Attempt }
+
 pub type Progress {
   pub readonly map: Frozen<Level>,
   // Every restart shares this one's paper.
   pub readonly start: Journey,
   pub readonly attempt: Attempt,
   pub readonly earlier: List<Change> = [],
+  // The last of these is the next to be redone.
+  pub readonly later: List<Undone> = [],
   // The fewest moves of any attempt that has earned the moon.
   pub readonly best: Size? = none,
 }
@@ -106,27 +111,34 @@ pub fn Progress.make(edit self, move: Move, mover: Mover) {
   }
 
   @earlier.push(Change { before: replace(edit @attempt, after), cause: :move(move, mover) })
+  @later.clear()
 }
 
 fn Attempt.after(self, move: Move, mover: Mover) -> Attempt {
-  traveler = moved(@traveler, move)
+  traveler = moved(copy @traveler, move)
   Attempt { traveler, moves: @moves + 1, is_own: @is_own and mover is :player }
 }
 
 pub fn Progress.restart(edit self) {
   fresh = Attempt { traveler: @start }
   @earlier.push(Change { before: replace(edit @attempt, fresh), cause: :restart })
+  @later.clear()
 }
 
 pub fn Progress.undo(edit self) {
-  if @earlier.pop() is some(change) { @attempt = change.before }
+  change = @earlier.pop() else return
+  @later.push(Undone { cause: change.cause, after: replace(edit @attempt, change.before) })
 }
 
 // What's saved of a map. It has moves and not positions, since the map may be redrawn.
-pub data Record { causes: List<Cause>, best: Size? }
+pub data Record { causes: List<Cause>, best: Size?, undone: List<Cause> = [] }
 
 pub fn Progress.record(self) -> Record {
-  Record { causes: @earlier.map(change => change.cause), best: @best }
+  Record {
+    causes: @earlier.map(change => change.cause),
+    best: @best,
+    undone: @later.map(undone => undone.cause),
+  }
 }
 
 spec fn is_record_of(kept: Progress, map: Level, record: Record) -> Bool {
@@ -171,5 +183,24 @@ pub fn Progress.restore(map: Level, record: Record) -> Progress {
     }
   }
 
+  progress.later = progress.retrace(record.undone) else []
   progress
+}
+
+// Where each of the undone moves and restarts would lead, if they can all still be made. She stays
+// where she is, so this earns nothing.
+fn Progress.retrace(self, undone: [Cause]) -> List<Undone>? {
+  var attempt = copy @attempt, ahead = List<Undone>()
+  for cause in reverse undone {
+    attempt = match cause {
+      :move(_, _) if @map.moon.is_reached_by(attempt.traveler) => return none
+      :move(move, mover) => attempt.after(move, mover) catch _ { return none }
+      :restart => Attempt { traveler: @start }
+    }
+
+    ahead.push(Undone { cause, after: attempt })
+  }
+
+  ahead.reverse()
+  ahead
 }

@@ -43,3 +43,29 @@ test "moves that can still be made are made on the new drawing" {
 test "the player's kept moves earn a moon that they now reach" {
   expect Progress.restore(with_nearer_moon(), played(2).record()).best == 2
 }
+
+fn Progress.after_undoing(self, count: Size) -> Progress {
+  var progress = copy self
+  for _ in 0..count { progress.undo() }
+  progress
+}
+
+test "what was undone is kept with the map" {
+  before = played(8).after_undoing(each(0..=10))
+  expect before.earlier.size + before.later.size == 10
+  expect Progress.restore(levels[0], before.record()) == before
+}
+
+test "a map that refuses only an undone move keeps its attempt, and has nothing to redo" {
+  // On either, the first of the undone moves can still be made.
+  redrawn = each(Level { ..levels[0], creases: [] }, with_nearer_moon())
+  record = played(7).after_undoing(8).record()
+  after = Progress.restore(redrawn, record)
+  expect after.attempt.moves == 1 and after.record() == Record { ..record, undone: [] }
+}
+
+test "a map that starts afresh has nothing to redo, even if that could be made" {
+  record = played(8).after_undoing(each(1, 2)).record()
+  after = Progress.restore(Level { ..levels[0], creases: [] }, record)
+  expect after.record() == Record { causes: [], best: 8, undone: [] }
+}

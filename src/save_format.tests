@@ -1,3 +1,4 @@
+import codec
 import ./app { App }
 
 fn after_first_moon() -> Saved {
@@ -27,4 +28,19 @@ test "a save with any byte changed to any other is refused as that" {
       expect decode(changed) fails :changed
     }
   }
+}
+
+// The game wrote this before it had redo, after the keys wwdd1ddsrwnsdd1z.
+const before_redo = "466f6c6457616c6b00000000000000b19bf1265d82858719a101aa0238149c26086ac25f18c136"
+  + "82c0eb49c099efc25f18c13682c0eb49c099efc25f18c13682c06f72c099efc25f18c13682c06f"
+  + "72c099efc25f18c158bd00c099efc25f18c13682c06f72c099efc25f18c13682c06f72c099efc2"
+  + "5f18c13682c05d23c099efc070efc25f18c13682c0eb49c099efe063c25f18c13682c05d23c099"
+  + "efc25f18c13682c06f72c099efc25f18c13682c06f72c099efe060e060e060e060e060e060e060"
+  + "e060"
+
+test "a save from before redo still opens, with nothing to redo" {
+  game = App.restore(decode(codec.from_hex(before_redo) else panic("that isn't hex")))
+  expect game.level_number == 1 and game.desk().attempt.moves == 3
+  expect game.maps[0].earlier.size == 10 and game.maps[0].best == 8
+  expect game.maps.all(kept => kept.later.is_empty())
 }
