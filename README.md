@@ -16,8 +16,9 @@ It needs a terminal of at least 80 by 24, and looks best with 256 colors or more
 | Space | Go through the hole that she stands at, to the other side. |
 | Tab | Look at the other side. |
 | z, or Backspace | Undo. |
+| y | Redo the last move or restart that was undone. A new move or restart forgets all that could be redone on that map. |
 | r | Restart. |
-| n, b | Next map, previous map. Each keeps its attempt, and all that can be undone. |
+| n, b | Next map, previous map. Each keeps its attempt, and all that can be undone or redone. |
 | Enter | Next map, once she is at the moon. |
 | ? | Watch a way to the moon. An attempt that includes a shown move earns nothing. |
 | q | Quit. |

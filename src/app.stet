@@ -28,8 +28,8 @@ pub type App {
   claim every method {
     every number, kept in @maps { number == old @level_number or kept == (old @maps)[number] }
   }
-  // Only the player's own move earns a moon or changes a best.
-  claim every method except [play, make] {
+  // Only the player's own move, new or redone, earns a moon or changes a best.
+  claim every method except [play, make, redo] {
     every number, kept in @maps { kept.best == (old @maps)[number].best }
   }
   // Nothing takes a moon away, or makes a best worse.
@@ -39,7 +39,7 @@ pub type App {
     }
   }
   // Looking, the passing of a motion and turning to another map change nothing on any map.
-  claim every method except [play, make, start_tour, continue_tour, undo, restart] {
+  claim every method except [play, make, start_tour, continue_tour, undo, redo, restart] {
     @maps == old @maps
   }
   claim every method except [next_level, previous_level, open] {
@@ -191,6 +191,20 @@ pub fn App.undo(edit self) {
 
   @settle()
   @maps[@level_number].edit_value(desk => desk.undo())
+}
+
+pub fn App.redo(edit self) {
+  @settle()
+  next = @desk().later.last() else {
+    @refusal = :nothing_to_redo
+    return
+  }
+
+  if next.cause is :move(move, _) {
+    @frames = motion.of_move(@traveler(), move, next.after.traveler)
+  }
+
+  @maps[@level_number].edit_value(desk => desk.redo())
 }
 
 // This can be undone too, in case the key was pressed by mistake.

@@ -8,6 +8,7 @@ type Action =
   | detour
   | watch(Count)
   | undo(Count)
+  | redo(Count)
   | restart
   | leave_and_return
   | reopen
@@ -21,9 +22,14 @@ type Actions = List<Action> where it.size <= 12
 // A move along the route, or the player's step back along it.
 type Entry = own | shown | back
 
-// A plain account of the attempts: each move of this one, what undo would bring back, and the
-// length of each one that earned the moon.
-data Diary { attempt: List<Entry> = [], earlier: List<List<Entry>> = [], wins: List<Size> = [] }
+// A plain account of the attempts: each move of this one, what undo and redo would bring back, and
+// the length of each one that earned the moon.
+data Diary {
+  attempt: List<Entry> = [],
+  earlier: List<List<Entry>> = [],
+  later: List<List<Entry>> = [],
+  wins: List<Size> = [],
+}
 
 fn Diary.way_left(self) -> List<Move> {
   copy levels[0].solution()[@attempt.size - 2 * @attempt.count(entry => entry is :back)..]
@@ -31,6 +37,7 @@ fn Diary.way_left(self) -> List<Move> {
 
 fn Diary.go_on_to(edit self, take attempt: List<Entry>) {
   @earlier.push(replace(edit @attempt, attempt))
+  @later.clear()
   if @way_left().is_empty() and not @attempt.has(:shown) { @wins.push(@attempt.size) }
 }
 
@@ -64,7 +71,16 @@ fn act(edit game: App, edit diary: Diary, action: Action) {
     }
     :undo(count) => for _ in 0..count {
       game.undo()
-      if diary.earlier.pop() is some(attempt) { diary.attempt = attempt }
+      if diary.earlier.pop() is some(attempt) {
+        diary.later.push(replace(edit diary.attempt, attempt))
+      }
+    }
+    :redo(count) => for _ in 0..count {
+      game.redo()
+      expect (game.refusal == :nothing_to_redo) == diary.later.is_empty()
+      if diary.later.pop() is some(attempt) {
+        diary.earlier.push(replace(edit diary.attempt, attempt))
+      }
     }
     :restart => {
       game.restart()
@@ -75,6 +91,8 @@ fn act(edit game: App, edit diary: Diary, action: Action) {
       game.play(:walk(:south))
       game.restart()
       for _ in 0..3 { game.undo() }
+      game.redo()
+      game.undo()
       game.previous_level()
     }
     :reopen => game = game.reopened()
@@ -101,12 +119,14 @@ test "a long sitting on all the maps comes back from its save, with the paper at
   var rng = random.new(each(0..4)), game = App.new()
   for _ in 0..20 {
     for _ in 0..40 {
-      match rng.below(20) {
+      match rng.below(22) {
         0 => game.next_level()
         1 => game.start_tour()
         2 => game.undo()
         3 => game.peek()
         4..=7 => game.continue_tour()
+        8 => for _ in 0..3 { game.undo() }
+        9 => game.redo()
         else => game.play(random_move(edit rng))
       }
     }

@@ -106,10 +106,7 @@ pub fn Progress.make(edit self, move: Move, mover: Mover) {
   proved require not @is_at_moon()
 
   after = @attempt.after(move, mover)
-  if after.is_own and @map.moon.is_reached_by(after.traveler) {
-    @best = min(after.moves, @best else after.moves)
-  }
-
+  @best = best_after(after, @map.moon, @best)
   @earlier.push(Change { before: replace(edit @attempt, after), cause: :move(move, mover) })
   @later.clear()
 }
@@ -117,6 +114,12 @@ pub fn Progress.make(edit self, move: Move, mover: Mover) {
 fn Attempt.after(self, move: Move, mover: Mover) -> Attempt {
   traveler = moved(copy @traveler, move)
   Attempt { traveler, moves: @moves + 1, is_own: @is_own and mover is :player }
+}
+
+// The best once a move has led to this attempt.
+fn best_after(attempt: Attempt, moon: Moon, best: Size?) -> Size? {
+  if not attempt.is_own or not moon.is_reached_by(attempt.traveler) { return best }
+  min(attempt.moves, best else attempt.moves)
 }
 
 pub fn Progress.restart(edit self) {
@@ -128,6 +131,12 @@ pub fn Progress.restart(edit self) {
 pub fn Progress.undo(edit self) {
   change = @earlier.pop() else return
   @later.push(Undone { cause: change.cause, after: replace(edit @attempt, change.before) })
+}
+
+pub fn Progress.redo(edit self) {
+  Undone { cause, after } = @later.pop() else return
+  if cause is :move(_, _) { @best = best_after(after, @map.moon, @best) }
+  @earlier.push(Change { before: replace(edit @attempt, after), cause })
 }
 
 // What's saved of a map. It has moves and not positions, since the map may be redrawn.

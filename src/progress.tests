@@ -69,3 +69,11 @@ test "a map that starts afresh has nothing to redo, even if that could be made" 
   after = Progress.restore(Level { ..levels[0], creases: [] }, record)
   expect after.record() == Record { causes: [], best: 8, undone: [] }
 }
+
+test "undone moves that now reach the moon earn it only when they're redone" {
+  var after = Progress.restore(with_nearer_moon(), played(2).after_undoing(4).record())
+  after.redo()
+  expect after.best is none
+  after.redo()
+  expect after.is_at_moon() and after.best == 2
+}

@@ -23,6 +23,11 @@ fn Sitting.screen(self) -> Text {
   pane.frame(0).text()
 }
 
+fn Sitting.screen_at_rest(self) -> Text {
+  wait(1s)
+  @screen()
+}
+
 fn Sitting.shows(self, words: Str) -> Bool { @screen().contains(words) }
 
 // The words below the paper, such as "Moves 5 Best 8".
@@ -294,5 +299,44 @@ test "whatever fails, the save is whole, and it's the latest if q exits with 0" 
     if exit_code is none { game.process.signal(:kill) }
     score = Sitting.new().score()
     expect score == "Moves 3" or (exit_code != 0 and score is "Moves 1" | "Moves 2")
+  })
+}
+
+test "each map keeps what can be redone, from one sitting to the next" with scenarios {
+  scenarios.run(main.main, autostart: false, () => {
+    var game = Sitting.new()
+    _ = game.press("wwdd1")
+    first = game.screen_at_rest()
+    expect game.press("zzny") == "Moves 0"
+    expect game.shows("2. The Bridge on the Back") and game.shows("There's nothing to redo.")
+
+    _ = game.press("sdd1")
+    second = game.screen_at_rest()
+    _ = game.press("zb")
+    game.reopen()
+    expect game.press("yy") == "Moves 5" and game.screen_at_rest() == first
+    expect game.press("ny") == "Moves 4" and game.screen_at_rest() == second
+  })
+}
+
+test "what can be redone outlasts a kill" with scenarios {
+  scenarios.run(main.main, autostart: false, () => {
+    killed = Sitting.new()
+    _ = killed.press("wwdd1ddszzzy")
+    wait(2s)
+    killed.process.signal(:kill)
+
+    game = Sitting.new()
+    expect game.score() == "Moves 6 Best 8"
+    expect game.press("yy") == "Moves 8 Best 8" and game.shows("She reaches up")
+  })
+}
+
+test "a sitting that changes only what can be redone is saved" with scenarios {
+  scenarios.run(main.main, autostart: false, () => {
+    var game = Sitting.new()
+    expect game.press("wz") == "Moves 0"
+    game.reopen()
+    expect game.press("y") == "Moves 1"
   })
 }

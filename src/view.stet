@@ -61,6 +61,7 @@ fn press(edit state: App, key: Key) {
     :char(' ') => state.play(:go_through)
     :tab => state.peek()
     :char('z') | :backspace => state.undo()
+    :char('y') => state.redo()
     :char('r') => state.restart()
     :char('?') => state.start_tour()
     :char('n') => state.next_level()
@@ -72,7 +73,7 @@ fn press(edit state: App, key: Key) {
 
 const key_help: [Str; 2] = [
   "arrows:walk,1-4:fold,u:unfold,p:punch,Space:go through,Tab:other side",
-  "z:undo,r:restart,n:next map,b:previous map,?:show the way,q:quit",
+  "z:undo,y:redo,r:restart,n:next map,b:previous map,?:show the way,q:quit",
 ]
 
 fn blank(size: (Int, Int)) -> Frame {
@@ -183,6 +184,7 @@ fn explain(reason: Refusal) -> Text {
     :already_pierced => "There's already a hole right through. Press Space to go down it."
     :no_hole => "There's no hole here."
     :hole_is_closed => "There's whole paper under this hole."
+    :nothing_to_redo => "There's nothing to redo."
   }
 }
 

@@ -95,7 +95,7 @@ test "a small terminal is asked to grow" {
 
 test "any keys can be typed at any size" (choices: List<u8>, width: u8, height: u8) {
   set_time_limit(120s)  // Every fold and turn draws all of its frames.
-  keys = "wasd1234up zrnb?\r\t"
+  keys = "wasd1234up zyrnb?\r\t"
   var player = Player.new((width, height))
   _ = player.press(choices.map(choice => "{Char(keys[choice % keys.size])}").join(""))
   expect player.state.traveler().layout.thickest() <= player.state.level().max_layers
@@ -275,7 +275,7 @@ test "Tab says that it shows the other side, at the moon too" {
 }
 
 test "she is out of sight exactly when the screen says that this is the other side" {
-  keys = each("", "\t", "\t\t", "\tw", "\tz", "\tr", "\t?", "\tn")
+  keys = each("", "\t", "\t\t", "\tw", "\tz", "\ty", "z\ty", "\tr", "\t?", "\tn")
   var states = along_route(each(0..levels.size))
   for edit state in states {
     for key in keys.chars {
@@ -438,7 +438,7 @@ fn keys_but_quit() -> List<Text> {
 
 test "while the map can't be shown, neither a key nor time changes anything, and q quits" {
   var player = Player.new()
-  _ = player.press(each("", "ww", "u", "1", "\t", "?", "bp", "wwdd1dds"))
+  _ = player.press(each("", "ww", "u", "1", "\t", "?", "bp", "wwz", "wwdd1dds"))
   before = copy player.state
   player.resize(each((79, 24), (80, 23), (200, 23), (79, 60), (1, 1), (0, 0)))
   player.session.advance(each(0s, 1s))  // A timer may fall due just as the window shrinks.
@@ -564,3 +564,79 @@ test "five digits of each score fit beside the warning, and cover nothing" {
   words = "Moves 10000  Best 88888".pad_end(39) + "Not saved"
   expect screen.text() == screen_after("wwdd1ddsr").replace("Moves 0  Best 8", words)
 }
+
+const nothing_to_redo = "There's nothing to redo."
+
+test "redo goes on through all that was undone, and then says that there's no more" {
+  var player = Player.new()
+  swinging = player.press("wwdd1")
+  at_rest = player.wait(1s)
+  expect score(player.press("zzz")) == "Moves 2" and score(player.press("y")) == "Moves 3"
+  expect player.press("yy") == swinging and player.wait(1s) == at_rest
+
+  screen = player.press("y")
+  expect score(screen) == "Moves 5" and screen.lines()[19].trim() == nothing_to_redo
+  expect screen.lines()[23].trim()
+    == "z undo  y redo  r restart  n next map  b previous map  ? show the way  q quit"
+}
+
+test "redo outlasts a refusal, and acts at once from the other side" {
+  expect screen_after("wwddzzzu").contains("already flat")
+  expect screen_after("wwddzzzu\ty") == screen_after("ww")
+  expect screen_after("\ty") == screen_after("y")
+}
+
+test "a new move or restart forgets what could be redone, even if it's the one that was undone" {
+  (keys, moves) = each(("wwddzzzu\tyd", 3), ("wwdrwzzzyyyzr", 0), ("wrwzzr", 0), ("wwz?x", 0))
+  screen = screen_after(keys + "y")
+  expect score(screen) == "Moves {moves}" and screen.contains(nothing_to_redo)
+}
+
+test "a move's key forgets nothing if it only turns the paper back, or she is at the moon" {
+  expect screen_after("wwz\tay") == screen_after("ww")
+  expect screen_after("wwdd1ddsrzay") == screen_after("wwdd1ddsr")
+}
+
+test "redo goes through a restart, and undo takes either back again" {
+  var player = Player.new()
+  expect score(player.press("wwdrwzzz")) == "Moves 2"
+  for moves in [3, 0, 1] { expect score(player.press("y")) == "Moves {moves}" }
+  for moves in [0, 3, 2] { expect score(player.press("z")) == "Moves {moves}" }
+}
+
+test "a redone punch makes its hole again" {
+  var player = Player.new()
+  _ = player.press("nnnnnnddsddddp s1")
+  before = player.wait(1s)
+  undone = player.press("zzzz")
+  expect score(undone) == "Moves 7" and undone.contains("Punches 1")
+  expect not player.state.traveler().holes.has(true)
+
+  redone = player.press("y")
+  expect score(redone) == "Moves 8" and redone.contains("Punches 0")
+  expect player.state.traveler().holes.has(true)
+
+  _ = player.press("yyy")
+  expect player.wait(1s) == before and score(player.press("aa")) == "Moves 13 Best 13"
+}
+
+test "each move of each map's route is redone with the motion that it first had" {
+  number = each(0..levels.size)
+  var state = App.new()
+  for _ in 0..number { state.next_level() }
+  for move in levels[number].solution() {
+    state.play(move)
+    first = copy state
+    state.undo()
+    state.redo()
+    expect state == first
+  }
+}
+
+test "a way that was shown earns nothing when it's redone" {
+  var player = Player.new()
+  shown = player.watch()
+  expect player.press(each("zy", "zzys", "z".repeat(9) + "y".repeat(9))) == shown
+}
+
+test "y only stops a way that's being shown" { expect screen_after("?y") == screen_after("") }
