@@ -1,4 +1,4 @@
-// Runs the built program with 10,000 moves kept on every map.
+// Runs the built program with 10,000 moves kept on every map, and then with as many undone.
 //
 // `stet test --scripts` passes a development build, which starts about ten times slower. So the
 // times are checked only with IS_TIMED=true, for which PROGRAM should be what `stet build` made.
@@ -30,6 +30,10 @@ fn check_time(what: Str, limit: Duration, since: MonotonicTime) {
   if settings.bool("IS_TIMED") == true and time > limit { panic("{what} took {time}") }
 }
 
+fn all_undone(record: Record) -> Record {
+  Record { ..record, causes: [], undone: record.causes.reversed() }
+}
+
 fn main() {
   program = settings.text("PROGRAM") else panic("PROGRAM isn't set")
   io.make_folders("long")
@@ -53,4 +57,15 @@ fn main() {
   again.press("", "Moves 10200")
   again.press("n", "Moves 10000")
   again.quit()
+
+  io.save("long/save", save_format.encode(Saved { ..saved, maps: saved.maps.map(all_undone) }))
+  reopened = Clock.monotonic()
+  var undone = Game.start("{program} --save long")
+  undone.press("", "Moves 0")
+  check_time("starting with all undone", 1s, reopened)
+
+  held = Clock.monotonic()
+  for count in 1..=50 { undone.press("y", "Moves {count}") }
+  check_time("50 redos", 30ms * 50, held)
+  undone.quit()
 }
