@@ -5,7 +5,7 @@ import ./journey { Journey, Move, Refusal }
 import ./level { Level, is_start_of }
 import ./motion
 import ./picture { Picture }
-import ./progress { Cause, Change, Mover, Progress }
+import ./progress { Cause, Change, Mover, Progress, Undone }
 import ./rules
 import ./save_format { Saved }
 
@@ -95,6 +95,11 @@ spec fn is_recorded(before: Progress, cause: Cause, after: Progress) -> Bool {
   after.earlier == before.earlier + [Change { before: before.attempt, cause }]
 }
 
+// The same, for a new move or restart, which forgets all that could be redone.
+spec fn is_newly_recorded(before: Progress, cause: Cause, after: Progress) -> Bool {
+  is_recorded(before, cause, after) and after.later.is_empty()
+}
+
 // Makes a move that the player chose.
 pub fn App.play(edit self, move: Move) {
   spec before = (old self).traveler()
@@ -103,7 +108,7 @@ pub fn App.play(edit self, move: Move) {
   claim if is_made {
     rules.has_taken_effect(before, move, @traveler())
       and rules.changes_nothing_else(before, move, @traveler())
-      and is_recorded((old self).desk(), :move(move, :player), @desk())
+      and is_newly_recorded((old self).desk(), :move(move, :player), @desk())
   } else {
     @maps == old @maps
   }
@@ -141,7 +146,7 @@ fn App.make(edit self, move: Move, mover: Mover) {
 }
 
 pub fn App.start_tour(edit self) {
-  claim is_recorded((old self).desk(), :restart, @desk())
+  claim is_newly_recorded((old self).desk(), :restart, @desk())
 
   @restart()
   @tour = @level().solution()
@@ -151,7 +156,7 @@ pub fn App.continue_tour(edit self) {
   // The tour never moves her without leaving its mark on the attempt.
   claim @maps == old @maps
     or ((old @tour).first() is some(move)
-      and is_recorded((old self).desk(), :move(move, :tour), @desk())
+      and is_newly_recorded((old self).desk(), :move(move, :tour), @desk())
       and not @desk().attempt.is_own)
 
   if not @tour.is_empty() { @make(@tour.remove(0), :tour) }
@@ -185,8 +190,9 @@ pub fn App.undo(edit self) {
   spec before = (old self).desk()
   claim match before.earlier.last() {
     none => @desk() == before
-    some(change) =>
-      before.earlier == @desk().earlier + [change] and @desk().attempt == change.before
+    some(change) => before.earlier == @desk().earlier + [change]
+      and @desk().attempt == change.before
+      and @desk().later == before.later + [Undone { cause: change.cause, after: before.attempt }]
   }
 
   @settle()
@@ -194,6 +200,27 @@ pub fn App.undo(edit self) {
 }
 
 pub fn App.redo(edit self) {
+  spec before = (old self).desk()
+  claim match before.later.last() {
+    none => @desk() == before and @refusal == :nothing_to_redo
+    some(undone) => before.later == @desk().later + [undone]
+      and @desk().attempt == undone.after
+      and is_recorded(before, undone.cause, @desk())
+      and @refusal is none
+  }
+
+  claim not @is_peeking
+
+  spec is_move = before.later.last() is some(redone) and redone.cause is :move(_, _)
+  claim if is_move and @is_at_moon() and @desk().attempt.is_own {
+    @desk().best == match before.best {
+      some(best) if best < @desk().attempt.moves => best
+      else => @desk().attempt.moves
+    }
+  } else {
+    @desk().best == before.best
+  }
+
   @settle()
   next = @desk().later.last() else {
     @refusal = :nothing_to_redo
@@ -207,10 +234,22 @@ pub fn App.redo(edit self) {
   @maps[@level_number].edit_value(desk => desk.redo())
 }
 
+// Undoing any number of moves and restarts, and redoing as many, leaves every map as it was.
+pub fn redoing_reverses_undoing(edit game: App, count: Size) {
+  require count <= game.desk().earlier.size
+
+  claim game.level_number == old game.level_number and game.maps == old game.maps
+
+  if count == 0 { return }
+  game.undo()
+  redoing_reverses_undoing(edit game, count - 1)
+  game.redo()
+}
+
 // This can be undone too, in case the key was pressed by mistake.
 pub fn App.restart(edit self) {
   claim is_start_of(@traveler(), levels[@level_number])
-  claim is_recorded((old self).desk(), :restart, @desk())
+  claim is_newly_recorded((old self).desk(), :restart, @desk())
 
   @settle()
   @maps[@level_number].edit_value(desk => desk.restart())
