@@ -28,7 +28,7 @@ The front of the paper is cream and its back is lilac. A digit in a cell's corne
 Below the paper, "Moves" is the length of this attempt. Once the map's moon is earned, "Best" is the fewest moves in which you've reached it with none shown.
 
 ## The save
-The game starts where it stopped, with every map's attempt, moon and best. Each change is saved within a second, and on leaving. The save is `$XDG_STATE_HOME/fold-and-walk/save`, or `~/.local/state/fold-and-walk/save` if that variable isn't set.
+The game starts where it stopped, with every map's attempt, moon and best, and all that can be undone or redone. Each change is saved within a second, and on leaving. The save is `$XDG_STATE_HOME/fold-and-walk/save`, or `~/.local/state/fold-and-walk/save` if that variable isn't set.
 
 | Option | |
 |-|-|
@@ -36,7 +36,7 @@ The game starts where it stopped, with every map's attempt, moon and best. Each 
 | `--no-save` | Play a new game, and read and write no file. |
 
 - **To begin again,** quit and delete the file `save`, or give `--save` a new folder.
-- **If a map has been redrawn,** its kept moves are made again on the new drawing. If they can't all be made, that map alone starts afresh, with nothing to undo, and keeps its moon and best.
+- **If a map has been redrawn,** its kept moves are made again on the new drawing. If they can't all be made, that map alone starts afresh, with nothing to undo or redo, and keeps its moon and best. If only undone moves can't be made, it keeps its attempt and has nothing to redo.
 - **The game doesn't start** if the save is damaged or can't be read, if there's no usable folder, or if another game is running on it. It says which, exits with 1, and leaves the save as it was.
 - **If saving fails,** play goes on, and the screen shows "Not saved" until a save succeeds. The game tries again after each change and on leaving. If that last try fails, it says so, and `q` exits with 1.
 
@@ -51,13 +51,16 @@ These hold for any sheet, after any moves. src/rules.stet says exactly when each
 - No stack is ever thicker than the map allows, and folded paper never lies outside the flat sheet's outline. No move changes the sheet or its limit of layers.
 - A refused move changes neither her nor the paper, and the reason for refusing it is a true one.
 - The moon is reached exactly when she is right below it on at least its number of layers, whichever side is up. The player's moves then do nothing, as they do while the other side is shown. At any other time they follow the rules above.
-- In play, a moon is earned exactly when the player's own move reaches it, in an attempt that includes no move that was shown. That attempt's length then becomes the best, unless the best is fewer already. Nothing else in play changes a best, and no moon is ever taken away.
+- In play, a moon is earned exactly when the player's own move, new or redone, reaches it, in an attempt that includes no move that was shown. That attempt's length then becomes the best, unless the best is fewer already. Nothing else in play changes a best, and no moon is ever taken away.
 - An attempt's length is the number of moves made since its restart, shown or not, and not undone.
 - Undo takes back the last move or restart. It puts her, the paper and the count back as they were, and the attempt is again shown or the player's own, as it was then.
+- Redo makes again the last move or restart that was undone on that map, shown or the player's own as it first was, and it can be undone again. It acts while the other side is shown too. It's refused exactly when there's nothing to redo, and then changes no map.
+- Undoing any number of moves and restarts, and redoing as many, leaves every map exactly as it was: her, the paper, the punches, the count and the best.
+- A new move or restart leaves nothing to redo on its map. A refused move forgets nothing.
 - A new game has no moons. At the beginning and after a restart, she is at the map's starting place, on flat paper with no holes, and has all of its punches. A restart can be undone.
-- Looking at the other side, a frame of an animation, or changing maps changes no attempt, moon or best, nor what can be undone. No move, undo or restart touches a map that isn't on the desk.
-- The bytes of any game's save can be read, and bring back the same map on the desk, and every attempt, all that can be undone, and every moon and best.
-- However a map is redrawn, it keeps either all of its moves or none, its moon stays earned, and its best gets no worse.
+- Looking at the other side, a frame of an animation, or changing maps changes no attempt, moon or best, nor what can be undone or redone. No move, undo, redo or restart touches a map that isn't on the desk.
+- The bytes of any game's save can be read, and bring back the same map on the desk, and every attempt, all that can be undone or redone, and every moon and best.
+- However a map is redrawn, it keeps either all of its moves or none, its moon stays earned, and its best gets no worse. It can redo either all that was undone or nothing, and never a move that the new drawing refuses.
 - In a window smaller than 80 by 24, no key or timer changes anything in the game.
 
 The proofs begin with a sheet that has been read and a move that has been chosen, and they end with the game's state. They don't cover what's drawn, or the disk. They rule out a panic only in the moves themselves, and leave out a fold's arithmetic, which would overflow with 40 folds closed at once.
@@ -72,8 +75,9 @@ The proofs begin with a sheet that has been read and a move that has been chosen
 - The keys, reading the window's size, the messages, the animations, the score on the screen, which map comes next and watching the way.
 - The options, finding and locking the folder, and when the save is written. The whole program runs on a simulated machine, with kills, power cuts and a failing disk.
 - A save that's cut short, or has a changed byte, is refused. Every such cut and change of one save is tried.
-- When a redrawn map starts afresh, and what its kept moves earn on the new drawing.
-- With 10,000 moves on every map, it starts within a second and keys don't lag. test/long_save.stet says how to time that, which `stet test` doesn't.
+- When a redrawn map starts afresh or forgets what could be redone, what its kept moves earn on the new drawing, and that its undone moves earn nothing until they're redone.
+- A save from before the game had redo still opens.
+- With 10,000 moves on every map, made or undone, it starts within a second and keys don't lag. test/long_save.stet says how to time that, which `stet test` doesn't.
 
 ## What's checked at run time
 A map has to be well drawn, take at least one layer, and start her on open ground. Indexes and arithmetic that the compiler can't prove safe are checked too.

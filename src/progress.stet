@@ -159,6 +159,7 @@ pub fn Progress.redo(edit self) {
 }
 
 // What's saved of a map. It has moves and not positions, since the map may be redrawn.
+// The last of `undone` is the next to be redone.
 pub data Record { causes: List<Cause>, best: Size?, undone: List<Cause> = [] }
 
 pub fn Progress.record(self) -> Record {
