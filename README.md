@@ -42,28 +42,42 @@ The game starts where it stopped, with every map's attempt, moon and best, and a
 
 ## What's proved
 These hold for any sheet, after any moves. src/rules.stet says exactly when each move is allowed, and what it does.
-- A fold mirrors the flap across its line, turns each of its cells over, and lays them on her side of the rest in reverse order. No other cell moves, none is lost, no two share a layer in one place, and the paper never tears.
-- That line is where the chosen crease lies now, wherever earlier folds have carried it. A fold at an open crease is refused exactly when it would cover her or make a stack thicker than the paper takes.
-- The last fold can always be unfolded, and that puts every cell back as it was before it, whatever she did in between. Holes stay, and if she was on the flap, the whole paper is then turned over.
+
+**The paper**
+- A fold mirrors the flap across the crease, and turns each of its cells over. The flap lands on top, with its layers in reverse order. No other cell moves, none is lost, no two share a layer in one place, and the paper never tears.
+- The paper bends where the chosen crease lies now, wherever earlier folds have carried it. A fold at an open crease is refused exactly when it would cover her or make a stack thicker than the paper takes.
+- The last fold can always be unfolded, and that puts every cell back as it was before that fold, whatever she did in between. Holes stay. If she was on the flap, the whole paper is then turned over.
 - A punch pierces every cell stacked where she stands, and no other. It's allowed exactly when she has one left and it would pierce something new. No other move changes a hole or spends a punch.
+- No stack is ever thicker than the map allows, and folded paper never lies outside the flat sheet's outline. No move changes the sheet or its limit of layers.
+
+**The traveler**
 - A step is allowed exactly when the next square shows open ground or a hole, at most two layers up. She can go through a hole exactly when every layer there is pierced. No move lifts her more than two layers.
 - She is never covered, and never stands on water, forest, mountain or wall.
-- No stack is ever thicker than the map allows, and folded paper never lies outside the flat sheet's outline. No move changes the sheet or its limit of layers.
 - A refused move changes neither her nor the paper, and the reason for refusing it is a true one.
-- The moon is reached exactly when she is right below it on at least its number of layers, whichever side is up. The player's moves then do nothing, as they do while the other side is shown. At any other time they follow the rules above.
-- In play, a moon is earned exactly when the player's own move, new or redone, reaches it, in an attempt that includes no move that was shown. That attempt's length then becomes the best, unless the best is fewer already. Nothing else in play changes a best, and no moon is ever taken away.
-- An attempt's length is the number of moves made since its restart, shown or not, and not undone.
-- Undo takes back the last move or restart. It puts her, the paper and the count back as they were, and the attempt is again shown or the player's own, as it was then.
-- Redo makes again the last move or restart that was undone on that map, shown or the player's own as it first was, and it can be undone again. It acts while the other side is shown too. It's refused exactly when there's nothing to redo, and then changes no map.
+- The player's moves follow these rules, except at two times. At the moon, a move does nothing. While the other side is shown, it only turns the paper back.
+
+**Moons and bests**
+- She reaches the moon exactly when she stands right below it on at least the layers that it asks for, whichever side is up.
+- An attempt's length is the number of moves made since its restart, and not undone. Moves shown by `?` count too.
+- In play, a moon is earned exactly when a move, new or redone, reaches it in an attempt with no shown move. That attempt's length becomes the best, unless the best is fewer already.
+- Nothing else in play changes a best, and no move, undo or restart takes a moon away. A new game has no moons.
+
+**Undo, redo and restart**
+- At the beginning and after a restart, she is at the map's starting place, on flat paper with no holes, and has all of its punches.
+- Undo takes back the last move or restart. It puts her, the paper and the count back as they were.
+- Redo makes again the last move or restart that was undone on that map, and it can be undone again. It acts while the other side is shown too. It's refused exactly when there's nothing to redo, and then changes no map.
+- Through any undo or redo, a shown move stays shown, and the player's own stays the player's own.
 - Undoing any number of moves and restarts, and redoing as many, leaves every map exactly as it was: her, the paper, the punches, the count and the best.
-- A new move or restart leaves nothing to redo on its map. A refused move forgets nothing.
-- A new game has no moons. At the beginning and after a restart, she is at the map's starting place, on flat paper with no holes, and has all of its punches. A restart can be undone.
-- Looking at the other side, a frame of an animation, or changing maps changes no attempt, moon or best, nor what can be undone or redone. No move, undo, redo or restart touches a map that isn't on the desk.
-- The bytes of any game's save can be read, and bring back the same map on the desk, and every attempt, all that can be undone or redone, and every moon and best.
-- However a map is redrawn, it keeps either all of its moves or none, its moon stays earned, and its best gets no worse. It can redo either all that was undone or nothing, and never a move that the new drawing refuses.
+- A new move or restart leaves nothing to redo on its map. So does watching the way, which begins with a restart. A refused move forgets nothing.
+- No move, undo, redo or restart touches a map other than the one being played.
+- Looking at the other side, an animation, or changing maps changes no attempt, moon or best, nor what can be undone or redone.
 - In a window smaller than 80 by 24, no key or timer changes anything in the game.
 
-The proofs begin with a sheet that has been read and a move that has been chosen, and they end with the game's state. They don't cover what's drawn, or the disk. They rule out a panic only in the moves themselves, and leave out a fold's arithmetic, which would overflow with 40 folds closed at once.
+**The save**
+- The bytes that a game saves can always be read back. They bring back the map that was being played, and every map's attempt, moon and best, with all that can be undone or redone.
+- However a map is redrawn, its moon stays earned and its best gets no worse. It keeps either all of its moves or none. It can redo either all that was undone or nothing, and never a move that the new drawing refuses.
+
+**Where the proofs stop.** They begin with a sheet that has been read and a move that has been chosen, and they end with the game's state. They don't cover the keys, what's drawn, or the disk, so it isn't proved that the save's file is written, or that another game leaves it alone. They rule out a crash only in the moves themselves, and leave out a fold's arithmetic, which would overflow with 40 folds closed at once. No map has more than four creases.
 
 ## What's only tested
 - Reading a map's drawing, and playing on that map's sheet.
