@@ -35,3 +35,35 @@ These aren't counted as bugs, but each could cost a player something.
 - **A deleted folder isn't made again.** The game shows "Not saved", and `q` exits with 1, so that sitting's progress is lost.
 - **Ctrl-Z doesn't save first.** After a quick `wwd` and Ctrl-Z, the save still had "Moves 1" two seconds later, though README.md promises a save within a second. `fg` or closing the terminal loses nothing, so only a kill or a power cut while it's stopped would lose those last moves.
 - **A `save` that's a symbolic link is refused with "access is denied",** though its target can be read and written. Nothing is lost, and a link to the folder works, but the words don't tell the player what to change.
+
+## 2027-01-08: a second look at the same code (5e880c5)
+One more bug, a small one in the keys, which loses nothing. The code hasn't changed, so the bug above is still open.
+
+### What was tried
+This went where the first review didn't. It was on the built program, in a terminal, unless a line says otherwise.
+- A separate model searched every position of all ten maps. Each map's shortest way was then played, and earned its moon with the right best: 8, 21, 15, 12, 21, 22, 13, 22, 20 and 14.
+- Every way that she can get the paper folded, with and without a hole, was played and looked at from both sides. On all 3,930 screens, the board's characters, the creases' keys, the height, the punches and what each fold would do agreed with that model.
+- Other codes for Backspace, Enter and the arrows, keys with Shift, Ctrl or Alt, capitals and a paste. Eight settings of TERM, 16 and 256 colors, and windows from 1 by 1 to 1,000 by 500.
+- About 50 ways of choosing the save's folder, by HOME, XDG_STATE_HOME and the options.
+- A terminal that stops taking output, a write that fails partway, and kills during a write, which left no stray file after the next save. Ctrl-Z followed by a second game, `bg`, a resize or `kill`.
+- 10,000 moves typed on every map, with wins and restarts. That took about 2 ms a key and 100 MB, and reopened in 0.14 s.
+- On the simulated machine, in tests that aren't committed: a read-only save, and leaving in four ways while each sync takes from 0.4 to 12 s.
+
+Not tried: a real power cut or unwritable folder. The frames of a motion weren't compared with the model.
+
+### Bugs
+**1. Backspace doesn't undo on a terminal whose Backspace key sends Ctrl-H (byte 8).** Most terminals send 127, which works, and so does `z`.
+
+Input: with `TERM=vt220`, whose terminfo gives Backspace as `^H`, and with the terminal's erase character set to `^H`, start with `--no-save`. Press `ww` and then Backspace. `TERM=xterm-256color` does the same.
+
+The right answer: "Moves 1". README.md gives "z, or Backspace" for undo, and asks only that the terminal be large enough.
+
+What it did: nothing. The screen stays at "Moves 2", with no message. After `?`, that key doesn't stop the way being shown either, though the screen says "Press any key to take over."
+
+### For the owner to decide
+- **Adding a map would lock every player out of their save, and reordering maps would move their moons.** A well-formed save made with nine maps, all won, is refused as "from another version of the game". One with map 1's win in second place opens with map 2's moon earned and "Best 8", which can never be matched, since map 2 takes 21 moves. README.md covers only a redrawn map. This matters before the list of maps next changes.
+- **A relative XDG_STATE_HOME gives each working folder its own save.** With `XDG_STATE_HOME="~/.local/state"`, where the quotes keep the `~`, the game makes a folder named `~` where it's started. Earn a moon, start from another folder, and it shows a new game. The XDG convention is to ignore a relative path.
+- **On a very slow disk, SIGTERM or SIGHUP loses the last moves without a word.** On the simulated machine, with each sync taking 6 s, the screen showed "Moves 8" and "Best 8" before the signal, and the next start had "Moves 6" and no moon. At 3 s nothing was lost, nor with `q` or Ctrl-C at 12 s.
+- **With Caps Lock on, the letter keys do nothing, even `q`,** and nothing says why. Shift-Up, Shift-Tab, Ctrl-A and Alt-A don't count as "any key" while the way is shown.
+- **With 16 colors, the little sheets lose things.** Her dot has the same red as the walls on maps 6 and 8, and on the back, water and mountain are one blue. The board itself is readable. README.md warns of this only with no color.
+- **Maps 6 and 8 can be won in about half the shown moves, with no walk through a row of pierced walls.** With `_` for Space, `aa1aaaassssdp_u2_dsddd` and `wdd21dddsssp_u_u3_aaaa` take 22 each, against 46 and 42. She stays at her hole, and goes through it between folds. Both keep NOTES.md's rule 9, but she is in a wall, wall side up, for just one move. Is that a fair shortcut?
