@@ -1,9 +1,10 @@
 // Whole sittings of the real main, on a simulated machine that has a disk of its own.
 import file_details
+import io
 import extra/tui
 import server/scenarios {
-  HostProcess, becomes_true, main_host, read_file_bytes, run_command, set_disk_fault, start_command,
-  wait, write_file,
+  HostProcess, becomes_true, main_host, read_file, read_file_bytes, remove_file, run_command,
+  set_disk_fault, start_command, wait, write_file,
 }
 import ./main
 import ./save_format
@@ -338,5 +339,80 @@ test "a sitting that changes only what can be redone is saved" with scenarios {
     expect game.press("wz") == "Moves 0"
     game.reopen()
     expect game.press("y") == "Moves 1"
+  })
+}
+
+// Types the keys, and returns the score once they've had time to be saved.
+fn Sitting.press_and_wait(self, keys: Str) -> Text {
+  @process.type_text(keys)
+  wait(2s)
+  @score()
+}
+
+fn Sitting.expect_to_quit_unsaved(self, reason: Str) {
+  expect @quit() == 1
+  expect @process.terminal_output().contains("fold-and-walk: couldn't save \"kept/save\": {reason}")
+}
+
+const was_replaced = "it has been replaced by a save that isn't this game's"
+const is_taken = "another game is running on its folder"
+
+// Does what the player might do to the files, from another window.
+fn by_hand(change: fn() fails io.Error) {
+  main_host().run_function(() => change() catch e { panic("{e}") })
+}
+
+fn left_open() -> Sitting {
+  game = Sitting.new()
+  expect game.press_and_wait("ww") == "Moves 2"
+  game
+}
+
+test "a game left open keeps off the save that another made in its folder's place" with scenarios {
+  scenarios.run(main.main, autostart: false, () => {
+    first = left_open()
+    is_moved = each(true, false)
+    by_hand(() => if is_moved { io.rename("kept", "moved") } else { io.remove_tree("kept") })
+    second = Sitting.new()
+    _ = second.press("wwdd1dds")
+    expect second.quit() == 0
+    won = read_file_bytes("kept/save")
+
+    expect first.press_and_wait("d") == "Moves 3 Not saved"
+    first.expect_to_quit_unsaved(was_replaced)
+    expect read_file_bytes("kept/save") == won and Sitting.new().score() == "Moves 8 Best 8"
+  })
+}
+
+test "a game left open writes nothing in a folder that another is now running on" with scenarios {
+  scenarios.run(main.main, autostart: false, () => {
+    first = left_open()
+    by_hand(() => io.remove_tree("kept"))
+    second = Sitting.new()
+    expect first.press_and_wait("d") == "Moves 3 Not saved" and read_file_bytes("kept/save") is none
+    expect second.press_and_wait("wwdd1dds") == "Moves 8 Best 8"
+
+    first.expect_to_quit_unsaved(is_taken)
+    expect second.quit() == 0 and Sitting.new().score() == "Moves 8 Best 8"
+  })
+}
+
+test "a backup or a damaged save that's put in place during play is left alone" with scenarios {
+  scenarios.run(main.main, autostart: false, () => {
+    winner = Sitting.new("--save backup")
+    _ = winner.press("wwdd1dds")
+    expect winner.quit() == 0
+
+    game = left_open()
+    backup = read_file_bytes("backup/save") else panic("there's no save")
+    write_file("kept/save", backup)
+    expect game.press_and_wait("d") == "Moves 3 Not saved"
+      and read_file_bytes("kept/save") == backup
+    write_file("kept/save", "hello")
+    expect game.press_and_wait("d") == "Moves 4 Not saved" and read_file("kept/save") == "hello"
+
+    remove_file("kept/save")
+    expect game.press_and_wait("1") == "Moves 5"
+    expect game.quit() == 0 and Sitting.new().score() == "Moves 5"
   })
 }
