@@ -39,6 +39,7 @@ The game starts where it stopped, with every map's attempt, moon and best, and a
 - **If a map has been redrawn,** its kept moves are made again on the new drawing. If they can't all be made, that map alone starts afresh, with nothing to undo or redo, and keeps its moon and best. If only undone moves can't be made, it keeps its attempt and has nothing to redo.
 - **The game doesn't start** if the save is damaged or can't be read, if there's no usable folder, or if another game is running on it. It says which, exits with 1, and leaves the save as it was.
 - **If saving fails,** play goes on, and the screen shows "Not saved" until a save succeeds. The game tries again after each change and on leaving. If that last try fails, it says so, and `q` exits with 1.
+- **A game replaces only its own save,** which is the one that it last read or wrote, or tried to write. If it finds any other, even a damaged one, or another game is now running on the folder, it writes nothing, and that's a failed save. Otherwise a missing save is written again, if its folder is there. A save that's replaced in the very instant of a write may go unnoticed, so **quit before you restore a backup.**
 
 ## What's proved
 These hold for any sheet, after any moves. src/rules.stet says exactly when each move is allowed, and what it does.
@@ -88,6 +89,7 @@ These hold for any sheet, after any moves. src/rules.stet says exactly when each
 - Every way to the moon pierces at least two walls on map 6, and four on map 8, and has her stand in one. A test searches every position of both.
 - The keys, reading the window's size, the messages, the animations, the score on the screen, which map comes next and watching the way.
 - The options, finding and locking the folder, and when the save is written. The whole program runs on a simulated machine, with kills, power cuts and a failing disk.
+- A game saves exactly when no other has the folder and the save is its own or missing, and otherwise says so. Random runs of several games, with saves and folders replaced under them, are compared with a plain model.
 - A save that's cut short, or has a changed byte, is refused. Every such cut and change of one save is tried.
 - When a redrawn map starts afresh or forgets what could be redone, what its kept moves earn on the new drawing, and that its undone moves earn nothing until they're redone.
 - A save from before the game had redo still opens.

@@ -1,9 +1,8 @@
 // Saves the game in a task beside the view, so that no key waits for the disk.
-import io
 import tasks
 import ./app { App }
 import ./save_format { Saved }
-import ./store { Store }
+import ./store { Failure, Store }
 
 // Changes that come this close together share a save.
 const pause = 200ms
@@ -16,7 +15,7 @@ pub const status_changed = tasks.Notify.new()
 pub shared port Autosave = Status { offer, take_offer, is_saved, note, failure }
 
 // After a failure, the disk may have either the old save or the new one.
-type Outcome = saved(Saved) | failed(io.Error)
+type Outcome = saved(Saved) | failed(Failure)
 
 pub type Status { last: Outcome, waiting: App? = none }
 
@@ -37,21 +36,21 @@ fn Status.note(edit self, take outcome: Outcome) {
   @last = outcome
 }
 
-fn Status.failure(self) -> io.Error? {
+fn Status.failure(self) -> Failure? {
   if @last is :failed(e) { e } else { none }
 }
 
 // Saves what's offered, until the task is canceled. With no Store, nothing is saved.
-pub fn keep_up(keeper: Store?) {
+pub fn keep_up(edit keeper: Store?) {
   while offered.wait_for_item(() => Autosave.take_offer()) is :ok(game) {
-    catch_up(keeper, game)
+    catch_up(edit keeper, game)
     if tasks.sleep(pause) is not :woke { return }
   }
 }
 
 // Tries to save the game, unless the disk is known to have it.
-pub fn catch_up(keeper: Store?, game: App) {
-  folder = keeper else return
+pub fn catch_up(edit keeper: Store?, game: App) {
+  edit folder = keeper else return
   saved = game.saved()
   if Autosave.is_saved(saved) { return }
 

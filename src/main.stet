@@ -33,12 +33,16 @@ fn run_view(edit app: App) -> ui.Ending {
 }
 
 // Takes over the terminal, runs the view until it ends, saves, and then puts the terminal back.
-fn run_on_screen(edit app: App, keeper: Store?) -> ui.Ending {
+fn run_on_screen(edit app: App, edit keeper: Store?) -> ui.Ending {
   (ending, received) = terminal.full_screen(time_to_stop, screen => with ScreenIo = screen.io() {
-    how = tasks.cancel_when(() => run_view(edit app), () => autosave.keep_up(keeper))
+    how = tasks.cancel_when_with(
+      edit keeper,
+      () => run_view(edit app),
+      lent => { autosave.keep_up(edit lent) },
+    )
 
     // Signals are still caught here, so one that comes just after q can't cut this short.
-    as_cleanup(() => autosave.catch_up(keeper, app))
+    as_cleanup(() => autosave.catch_up(edit keeper, app))
     how
   })
 
@@ -47,9 +51,9 @@ fn run_on_screen(edit app: App, keeper: Store?) -> ui.Ending {
   ending
 }
 
-fn play(take app: App, keeper: Store?) -> u8 {
+fn play(take app: App, take keeper: Store?) -> u8 {
   with Autosave = autosave.Status.new(app) {
-    ending: ui.Ending? = run_on_screen(edit app, keeper) catch e {
+    ending: ui.Ending? = run_on_screen(edit app, edit keeper) catch e {
       Log.line("fold-and-walk: can't use the terminal: {e}")
       none
     }
@@ -72,7 +76,7 @@ fn save_folder(options: Options) -> Path {
 }
 
 fn resume(folder: Path) -> u8 {
-  keeper = Store.open(folder)
+  var keeper = Store.open(folder)
   play(if keeper.load() is some(saved) { App.restore(saved) } else { App.new() }, take keeper)
 }
 

@@ -417,6 +417,50 @@ test "a backup or a damaged save that's put in place during play is left alone" 
   })
 }
 
+test "a save that reached the disk though it failed is the game's own, after other failures too"
+    with scenarios {
+  scenarios.run(main.main, autostart: false, () => {
+    game = left_open()
+    before = read_file_bytes("kept/save")
+    set_disk_fault(:error_after(1))  // The file is synced and renamed, but its folder isn't synced.
+    expect game.press_and_wait("d") == "Moves 3 Not saved"
+      and read_file_bytes("kept/save") != before
+
+    set_disk_fault(each(scenarios.DiskFault.full, :error))
+    expect game.press_and_wait("d") == "Moves 4 Not saved"
+    set_disk_fault(:ok)
+    expect game.press_and_wait("1") == "Moves 5"
+    expect game.quit() == 0 and Sitting.new().score() == "Moves 5"
+  })
+}
+
+test "a save that's put in place while a slow disk holds up a write is left alone" with scenarios {
+  scenarios.run(main.main, autostart: false, () => {
+    game = left_open()
+    set_disk_fault(:slow(1s))
+    _ = game.press("d")
+    wait(500ms)
+    write_file("kept/save", "hello")
+    wait(3s)
+    expect game.score() == "Moves 3 Not saved" and read_file("kept/save") == "hello"
+  })
+}
+
+test "a save that can no longer be read is left alone, and a pipe isn't waited on" with scenarios {
+  scenarios.run(main.main, autostart: false, () => {
+    game = left_open()
+    write_file("kept/save", "hello")
+    by_hand(() => file_details.chmod("kept/save", 0o200))
+    expect game.press_and_wait("d") == "Moves 3 Not saved"
+    by_hand(() => file_details.chmod("kept/save", 0o600))
+    expect read_file("kept/save") == "hello"
+
+    remove_file("kept/save")
+    by_hand(() => file_details.make_pipe("kept/save", 0o600))
+    game.expect_to_quit_unsaved("it's a pipe")
+  })
+}
+
 // What a player with several windows may do. A number picks a game, or a save from the past.
 type Step =
   | start
