@@ -565,3 +565,35 @@ test "whatever is done to the files, a game saves exactly when it may, and other
     for number in 0..machine.games.size { machine.play(number) }
   })
 }
+
+const home_save = "/home/player/.local/state/fold-and-walk/save"
+
+const no_folder = "there's no folder for the save, since HOME isn't set and XDG_STATE_HOME isn't "
+  + "set to an absolute path"
+
+fn working_folder() -> List<Text> {
+  main_host().run_function(() => io.list_names(".") catch e { panic("{e}") })
+}
+
+test "a relative XDG_STATE_HOME leaves the save under HOME" with scenarios {
+  variable = "XDG_STATE_HOME={each("~/.local/state", "state")}"
+  scenarios.run(main.main, autostart: false, settings: ["HOME=/home/player", variable], () => {
+    before = working_folder()
+    game = Sitting.new("")
+    _ = game.press("wwdd1dds")
+    expect game.quit() == 0 and working_folder() == before
+    expect read_file_bytes(home_save) is not none and Sitting.new("").score() == "Moves 8 Best 8"
+  })
+}
+
+test "with no HOME, a relative XDG_STATE_HOME won't do, but a relative --save will" with scenarios {
+  scenarios.run(main.main, autostart: false, settings: ["XDG_STATE_HOME=state"], () => {
+    before = working_folder()
+    expect_refusal("", no_folder)
+    expect working_folder() == before
+
+    game = Sitting.new("--save kept")
+    _ = game.press("ww")
+    expect game.quit() == 0 and read_file_bytes("kept/save") is not none
+  })
+}
