@@ -597,3 +597,38 @@ test "with no HOME, a relative XDG_STATE_HOME won't do, but a relative --save wi
     expect game.quit() == 0 and read_file_bytes("kept/save") is not none
   })
 }
+
+table PathPiece | text: Str {
+  slash         | "/"
+  name          | "state"
+  tilde         | "~"
+  here          | "./"
+  above         | "../"
+  blank         | " "
+  variable      | "$HOME"
+}
+
+test "whatever XDG_STATE_HOME is, the save is found from the root, or there's none" (
+  pieces: [PathPiece?; 4],
+  has_home: Bool,
+) with scenarios {
+  value = pieces.filter_map(piece => piece?.text).join("")
+  variables = ["XDG_STATE_HOME={value}", "HOME={if has_home { "/home/player" } else { "" }}"]
+  scenarios.run(main.main, autostart: false, settings: [variables[0], variables[1]], () => {
+    is_absolute = value.get(0) == '/'
+    named_save = "{value}/fold-and-walk/save"
+
+    // A game that read this would refuse it.
+    if not is_absolute { write_file(named_save, "hello") }
+    if not is_absolute and not has_home {
+      expect run_command("").stderr.contains("there's no folder for the save")
+      return
+    }
+
+    game = Sitting.new("")
+    _ = game.press("w")
+    expect game.quit() == 0
+    expect (read_file_bytes(home_save) is none) == is_absolute
+    expect read_file_bytes(named_save) is some(file) and (file != "hello".bytes) == is_absolute
+  })
+}
