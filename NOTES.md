@@ -1,7 +1,7 @@
 # Notes
 
 ## Open questions
-None.
+- Should a HOME that doesn't begin with `/` count as not set too? For now it's used as it's given, so it gives each working folder its own save.
 
 ## Rules that must always hold
 1. A fold puts every cell exactly where real paper would: the flap lands mirrored, other side up, on top and in reverse order, and nothing else moves.
@@ -21,6 +21,7 @@ None.
 15. Undoing any number of moves and restarts, and redoing as many, puts her, the paper, the punches and the count back exactly as they were.
 16. Redo makes only what was undone, and only on the map on the desk.
 17. A game never writes over a save that it finds isn't its own, and says so whenever it couldn't save.
+18. With no option, a relative XDG_STATE_HOME never decides where the save is.
 
 ## Other rules
 - Each map gives the most layers that its paper takes. A fold is too thick if any stack would have more.
@@ -36,7 +37,7 @@ None.
 - Each step, fold, unfold, punch or passage through a hole counts as one move, shown or not. A refusal or a look counts nothing. A restart begins at 0, and undo brings back the earlier count. A redone move or restart counts, and moves the paper, as it first did.
 - A new move or restart forgets all that could be redone on its map, and so does watching the way. A refusal, a look, or a move's key that does nothing at the moon forgets nothing.
 - A look at the other side, a refusal's message, a motion and the rest of a way being shown aren't kept when a map or the game is left.
-- A folder that the player may not write in isn't usable, so the game doesn't start on it. An empty XDG_STATE_HOME counts as not set.
+- A folder that the player may not write in isn't usable, so the game doesn't start on it.
 - A save is told by its bytes, so an exact copy of a game's own save is its own, and an earlier one of its saves isn't. A save that can't be read isn't replaced.
 - A folder that goes missing during play isn't made again. If another takes its name, the game runs on that one from the first time that it may save there, and until then keeps no other game out of it.
 - A sitting that changes nothing writes nothing, so it can't fail to save.

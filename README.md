@@ -28,11 +28,11 @@ The front of the paper is cream and its back is lilac. A digit in a cell's corne
 Below the paper, "Moves" is the length of this attempt. Once the map's moon is earned, "Best" is the fewest moves in which you've reached it with none shown.
 
 ## The save
-The game starts where it stopped, with every map's attempt, moon and best, and all that can be undone or redone. Each change is saved within a second, and on leaving. The save is `$XDG_STATE_HOME/fold-and-walk/save`, or `~/.local/state/fold-and-walk/save` if that variable isn't set.
+The game starts where it stopped, with every map's attempt, moon and best, and all that can be undone or redone. Each change is saved within a second, and on leaving. The save is `$XDG_STATE_HOME/fold-and-walk/save`, or `~/.local/state/fold-and-walk/save` if that variable isn't set or doesn't begin with `/`.
 
 | Option | |
 |-|-|
-| `--save DIR` | Keep the save in the folder DIR, which is made if it's missing. |
+| `--save DIR` | Keep the save in the folder DIR, which may be relative, and is made if it's missing. |
 | `--no-save` | Play a new game, and read and write no file. |
 
 - **To begin again,** quit and delete the file `save`, or give `--save` a new folder.

@@ -68,9 +68,15 @@ fn play(take app: App, take keeper: Store?) -> u8 {
   }
 }
 
+// A relative XDG_STATE_HOME counts as not set, or each working folder would have its own save.
+fn state_folder() -> Path? {
+  state_home = try settings.text("XDG_STATE_HOME")
+  if state_home.starts_with("/") { settings.path("XDG_STATE_HOME/fold-and-walk") } else { none }
+}
+
 fn save_folder(options: Options) -> Path {
   options.save?.path()
-    else settings.path("XDG_STATE_HOME/fold-and-walk")
+    else state_folder()
     else settings.path("HOME/.local/state/fold-and-walk")
     else fail Problem.no_folder
 }

@@ -117,6 +117,9 @@ test "undo goes back through the last sitting's tour, to the player's own attemp
   })
 }
 
+const no_folder =
+  "there's no folder for the save, since neither HOME nor an absolute " + "XDG_STATE_HOME is set"
+
 fn expect_refusal(arguments: Str, reason: Str) {
   result = run_command(arguments)
   expect result.exit_code == 1 and result.stdout == ""
@@ -153,7 +156,7 @@ test "a damaged save is refused, and left as it was" with scenarios {
 test "the game doesn't start without a folder to write in and a save that it can read"
     with scenarios {
   scenarios.run(main.main, autostart: false, files: [("file", ""), ("kept/save/inner", "")], () => {
-    expect_refusal("", "there's no folder for the save, since XDG_STATE_HOME and HOME aren't set")
+    expect_refusal("", no_folder)
     expect_refusal("--save file", `can't use the folder file: it isn't a folder`)
     expect_refusal("--save kept", `can't read the save "kept/save": it's a folder`)
 
@@ -567,9 +570,6 @@ test "whatever is done to the files, a game saves exactly when it may, and other
 }
 
 const home_save = "/home/player/.local/state/fold-and-walk/save"
-
-const no_folder = "there's no folder for the save, since HOME isn't set and XDG_STATE_HOME isn't "
-  + "set to an absolute path"
 
 fn working_folder() -> List<Text> {
   main_host().run_function(() => io.list_names(".") catch e { panic("{e}") })

@@ -26,7 +26,9 @@ pub type Problem =
 pub Problem is Shown {
   fn text(self) -> LogLine {
     match self {
-      :no_folder => "there's no folder for the save, since XDG_STATE_HOME and HOME aren't set"
+      :no_folder => {
+        "there's no folder for the save, since neither HOME nor an absolute XDG_STATE_HOME is set"
+      }
       :unusable_folder(folder, e) => "can't use the folder {folder}: {e.reason}"
       :in_use(folder) => "another game is running on the folder {folder}"
       :unreadable(e) => "can't read the save {e}"
