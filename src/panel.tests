@@ -1,4 +1,3 @@
-import extra/tui { Color }
 import ./atlas { levels }
 import ./journey { Move }
 import ./paper_model { Model, Square }
@@ -45,13 +44,6 @@ fn drawn(traveler: Journey, moon: Moon) -> Frame {
   var frame = Frame.new((columns, 18))
   draw(edit frame, traveler, moon)
   frame
-}
-
-// The color of a dot, counted from the panel's top left corner.
-fn Marks.dot(self, x: Int, y: Int) -> Color {
-  mark = @at(x, y / 2)
-  if mark.char == ' ' { return art.night.color() }
-  if mark.char == ['▀', '▄'][y % 2] { mark.style.color } else { mark.style.background }
 }
 
 test "the side view shows the model's piles along her row, and the moon over its place" {

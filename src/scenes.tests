@@ -1,10 +1,12 @@
 // What the tests of drawing share: many states of the paper, and a way to read a frame's colors.
 import colors { ColorSupport }
 import random
-import extra/tui { Frame, Style }
+import extra/tui { Color, Frame, Style }
+import ./art
 import ./atlas { levels }
 import ./geometry
 import ./paper_model { Twins, open_country, random_move }
+import ./picture { Rgb, rgb }
 
 // There's a game for each map's route, and the rest are random.
 pub const game_count = levels.size + 4
@@ -64,3 +66,36 @@ pub fn Marks.inked(self) -> List<Mark> {
 
 // A frame's runs leave out the blanks at the end of each row.
 pub fn Marks.at(self, column: Int, row: Int) -> Mark { @rows[row].get(column) else Mark {} }
+
+// The color of a dot, where there are two to a character, one above the other.
+pub fn Marks.dot(self, x: Int, y: Int) -> Color {
+  mark = @at(x, y / 2)
+  if mark.char == ' ' and mark.style.background is :usual { return art.night.color() }
+  if mark.char == ['▀', '▄'][y % 2] { mark.style.color } else { mark.style.background }
+}
+
+const xterm_colors: [u32; 16] = [
+  0x000000, 0xcd0000, 0x00cd00, 0xcdcd00, 0x0000ee, 0xcd00cd, 0x00cdcd, 0xe5e5e5,
+  0x7f7f7f, 0xff0000, 0x00ff00, 0xffff00, 0x5c5cff, 0xff00ff, 0x00ffff, 0xffffff,
+]
+
+// How xterm shows a color.
+pub fn as_seen(color: Color) -> Rgb {
+  named: [Color; 8] = [:black, :red, :green, :yellow, :blue, :magenta, :cyan, :white]
+  steps: [u8; 6] = [0, 95, 135, 175, 215, 255]
+  match color {
+    :rgb(red, green, blue) => Rgb { red, green, blue }
+    :numbered(number) if number < 16 => rgb(xterm_colors[number])
+    :numbered(number) if number < 232 => {
+      at = number - 16
+      Rgb { red: steps[at / 36], green: steps[at / 6 % 6], blue: steps[at % 6] }
+    }
+    :numbered(number) => rgb(0x010101 * (8 + 10 * u32(number - 232)))
+    else => rgb(xterm_colors[named.find(color) else panic("no color was chosen")])
+  }
+}
+
+pub fn is_green(color: Color) -> Bool {
+  seen = as_seen(color)
+  2 * Int(seen.green) > 3 * Int(max(seen.red, seen.blue))
+}

@@ -640,3 +640,37 @@ test "a way that was shown earns nothing when it's redone" {
 }
 
 test "y only stops a way that's being shown" { expect screen_after("?y") == screen_after("") }
+
+// Map 6 with its left edge folded in, as a terminal with these colors shows it.
+fn folded_walls(palette: ColorSupport) -> Marks {
+  var player = Player.new(), screen = Frame.new((80, 24))
+  _ = player.press("nnnnnaa1")
+  player.state.come_to_rest()
+  draw_screen(edit screen, player.state, palette)
+  Marks.on_terminal(screen, palette)
+}
+
+test "with 16 colors, a count on blue is bright white" {
+  counts = folded_walls(:ansi16)
+    .inked()
+    .filter(mark => mark.char == '2' and mark.style.background is :blue | :numbered(12))
+  expect not counts.is_empty()
+  for mark in counts { expect mark.style.color == :numbered(15) }
+}
+
+test "with 16 colors, her dot isn't lost among the walls" {
+  marks = folded_walls(:ansi16)
+  front = List.filled_by(12 * 8, cell => marks.dot(54 + cell % 12, 30 + cell / 12))
+  expect front.count(dot => dot == marks.dot(54 + 8, 30 + 1)) == 1
+}
+
+test "with 16 colors, the back's forest, open ground, water and mountain all differ" {
+  marks = folded_walls(:ansi16)
+  dots = [0, 2, 6, 11].map(x => marks.dot(67 + x, 30))
+  for dot in dots { expect dots.count(other => other == dot) == 1 }
+}
+
+test "with 256 colors, the trees are green on the front and on the flap" {
+  crown = folded_walls(:ansi256).at(3 + 4 * each(10, 4), 2)
+  expect crown.char == '▟' and scenes.is_green(crown.style.color)
+}
