@@ -1,4 +1,5 @@
 import ./level { Level }
+import ./motion
 import ./paper_model { Model }
 import ./scenes { Mark, Marks }
 
@@ -215,5 +216,55 @@ test "in any palette, holes, creases and counts of layers show too" {
   palette = each(ColorSupport.ansi16, :ansi256, :true_color)
   for scene in scenes.of_game(each(0..scenes.game_count)) {
     for surface in Surface.all { check_patterns(scene.real, surface, palette) }
+  }
+}
+
+// The ratio of two colors' light, as WCAG defines it.
+fn contrast(first: tui.Color, second: tui.Color) -> F64 {
+  light = [first, second].map(color => {
+    seen = scenes.as_seen(color)
+    0.05 + [(0.2126, seen.red), (0.7152, seen.green), (0.0722, seen.blue)].sum(
+      ((weight, channel)) => weight * colors.srgb_to_linear(F64(channel) / 255.0)
+    )
+  })
+
+  max(light[0], light[1]) / min(light[0], light[1])
+}
+
+// What a terminal shows of one game's paper, from both sides. After the last game comes the roll,
+// which also turns over, and so passes through the deepest shade.
+fn marks_shown(game: Size, palette: ColorSupport) -> List<Mark> {
+  pictures = Surface.all.flat_map(surface => if game < scenes.game_count {
+    scenes.of_game(game).map(scene => paper_picture(scene.real, surface))
+  } else {
+    rolled_up(surface).flat_map(roll => {
+      motion.turning_over(roll, surface) + [paper_picture(roll, surface)]
+    })
+  })
+
+  pictures.flat_map(paper => {
+    var frame = Frame.new((paper.columns, paper.rows))
+    paper.paint(edit frame, 0, 0, palette)
+    Marks.on_terminal(frame, palette).inked()
+  })
+}
+
+test "with 16 colors, every count is black or bright white, whichever stands out more" {
+  counts =
+    marks_shown(each(0..=scenes.game_count), :ansi16).filter(mark => mark.char is '2'..='9' | '+')
+  expect not counts.is_empty()
+
+  inks: [tui.Color; 2] = [:black, :numbered(15)]
+  for mark in counts {
+    expect inks.max_by(ink => contrast(ink, mark.style.background)) == mark.style.color
+  }
+}
+
+test "in any palette, the trees are green, and no other mark is" {
+  palette = each(ColorSupport.ansi16, :ansi256, :true_color)
+  marks = marks_shown(each(0..=scenes.game_count), palette)
+  for mark in marks {
+    if mark.char is '▗' | '▖' { continue }  // A hole has these corners too.
+    expect scenes.is_green(mark.style.color) == (mark.char is '▟' | '▙' | '▀' | '▜' | '▛')
   }
 }

@@ -1,6 +1,8 @@
+import colors { ColorSupport }
 import ./atlas { levels }
 import ./journey { Move }
-import ./paper_model { Model, Square }
+import ./level { Level }
+import ./paper_model { Model, Square, Twins }
 import ./scenes { Marks }
 
 const stairs = 3
@@ -42,6 +44,7 @@ test "the flat sheet says which side she is on" {
 
 fn drawn(traveler: Journey, moon: Moon) -> Frame {
   var frame = Frame.new((columns, 18))
+  for row in 0..frame.rows { frame.put(0, row, " ".repeat(columns), writing(art.chalk)) }
   draw(edit frame, traveler, moon)
   frame
 }
@@ -121,6 +124,51 @@ test "on each map, the panel has room to say just what the model would do" {
     expect text.contains("takes {map.max_layers} layers")
     for crease in 0..map.creases.size {
       expect text.contains("{crease + 1} {outlook_in(model, crease)}")
+    }
+  }
+}
+
+// What a dot on a little sheet stands for.
+fn meaning(model: Model, home: (Int, Int), is_front_up: Bool) -> Text {
+  square = Square { home, is_front_up, has_hole: model.desk.has_hole_in(home) }
+  if square == model.desk.top(model.traveler) { return "her" }
+
+  terrain = model.terrain(square)
+  if terrain is :meadow | :flowers | :bridge { "open ground" } else { "{terrain.name}" }
+}
+
+// A sheet with every ground on both sides, where she stands beside a hole on one and then the
+// other.
+fn on_every_ground() -> List<Twins> {
+  var twins = Twins.new(Level {
+    ..levels[0],
+    drawing: "..,=~T^# ..,=~T^#\n........ ........",
+    start: Place { x: 0, y: 1 },
+    moon: Moon { place: Place { x: 0, y: 0 }, height: 2 },
+    punches: 1,
+  })
+
+  [Move.punch, :walk(:east), :walk(:west), :go_through, :walk(:west)].map(move => {
+    twins.make(move)
+    copy twins
+  })
+}
+
+test "in any palette, dots of one color on a little sheet stand for one thing" {
+  palette = each(ColorSupport.ansi16, :ansi256, :true_color)
+  game = each(0..=levels.size)
+  for scene in if game < levels.size { scenes.of_game(game) } else { on_every_ground() } {
+    model = scene.model
+    marks = Marks.on_terminal(drawn(scene.real, model.map.moon), palette)
+    for (left, is_front_up) in [(1, true), (14, false)] {
+      var meanings = Map<Rgb, Text>()
+      for y in 0..model.height {
+        for x in 0..model.width {
+          meant =
+            meaning(model, (if is_front_up { x } else { model.width - 1 - x }, y), is_front_up)
+          expect meanings.get_or_insert(scenes.as_seen(marks.dot(left + x, 28 + y)), meant) == meant
+        }
+      }
     }
   }
 }

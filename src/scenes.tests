@@ -70,7 +70,6 @@ pub fn Marks.at(self, column: Int, row: Int) -> Mark { @rows[row].get(column) el
 // The color of a dot, where there are two to a character, one above the other.
 pub fn Marks.dot(self, x: Int, y: Int) -> Color {
   mark = @at(x, y / 2)
-  if mark.char == ' ' and mark.style.background is :usual { return art.night.color() }
   if mark.char == ['▀', '▄'][y % 2] { mark.style.color } else { mark.style.background }
 }
 
