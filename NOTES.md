@@ -50,4 +50,6 @@
 - While the other side is shown, a move only turns the paper back. Undo and redo turn it back and act at once.
 - While the way is being shown, `y` only stops it, as `z` does.
 - The moon's mark never hides her, even while the paper moves. When she stands below the moon, in view and with the paper at rest, none of it shows.
-- With 16, 256 or full colors, every ground's pattern shows on both sides of the paper at any height, and no words are dark blue on black. With 16, a mark that would have its paper's color is black.
+- With 16, 256 or full colors, every ground's pattern shows on both sides of the paper at any height, and no words are dark blue on black. With 16, a mark that would have its paper's color is black, or bright green if it's a tree.
+- With 16 colors, every layer count is black or bright white, whichever has more contrast with its ground in xterm's colors.
+- With 16, 256 or full colors, the board's trees are green, and on each little sheet her dot, holes, water, forest, mountain, wall and open ground all differ in color. With 16, her dot is red and a wall's is magenta.

@@ -84,7 +84,7 @@ These hold for any sheet, after any moves. src/rules.stet says exactly when each
 - Reading a map's drawing, and playing on that map's sheet.
 - Which reason a refusal gives when several are true. Each map's route and long random games are compared, move by move, with a plain model of piled paper.
 - The board from both sides, the side view, the little sheets and the panel's words. They're compared with that model too, and the drawings' colors with them.
-- With 16, 256 or full colors, every pattern differs in color from its ground, and no words are dark blue on black.
+- With 16, 256 or full colors, every pattern differs in color from its ground, and no words are dark blue on black. The trees are green, and on each little sheet her dot, holes, water, forest, mountain, wall and open ground all differ. With 16, each layer count is black or bright white, whichever stands out more in xterm's colors.
 - Each map's moon can be reached, and a map that gives a punch can't be won without it.
 - Every way to the moon pierces at least two walls on map 6, and four on map 8, and has her stand in one. A test searches every position of both.
 - The keys, reading the window's size, the messages, the animations, the score on the screen, which map comes next and watching the way.

@@ -5,7 +5,7 @@ import ./art { cell_columns, cell_rows }
 import ./geometry { Direction, Line, Place, Surface }
 import ./journey { Journey }
 import ./level { Moon }
-import ./picture { Glyph, Picture, rgb }
+import ./picture { Glyph, Picture, Subject, rgb }
 
 // The paper with one of its surfaces up. The traveler is in it if she is on that surface.
 pub fn paper_picture(traveler: Journey, surface: Surface) -> Picture {
@@ -26,9 +26,11 @@ fn draw_stack(edit paper: Picture, traveler: Journey, surface: Surface, on_desk:
   cell = layout.outermost(place, surface) else return
   side = layout.poses[cell].side_facing(surface)
   layers = layout.thickness(place)
+  terrain = traveler.terrain(cell, side)
+  subject: Subject = if terrain is :forest { :tree } else { :other }
 
   // Higher paper catches more of the moonlight.
-  stamp = art.stamp(traveler.terrain(cell, side))
+  stamp = art.stamp(terrain)
   var ground = art.paper(side).toward(stamp.ink, stamp.wash)
   for _ in 1..layers { ground = ground.toward(rgb(0xffffff), 14) }
   is_closed_hole = traveler.holes[cell] and not traveler.is_pierced_through(place)
@@ -37,9 +39,14 @@ fn draw_stack(edit paper: Picture, traveler: Journey, surface: Surface, on_desk:
   (left, top) = corner(on_desk)
   for row, line in stamp.rows {
     for column, char in line.char_list() {
-      var glyph = Glyph { char, ink, paper: ground }
+      var glyph = Glyph { char, ink, paper: ground, subject }
       if layers > 1 and (column, row) == (cell_columns - 1, cell_rows - 1) {
-        glyph = Glyph { ..glyph, char: layer_mark(layers), ink: ground.toward(art.pencil, 75) }
+        glyph = Glyph {
+          char: layer_mark(layers),
+          ink: ground.toward(art.pencil, 75),
+          paper: ground,
+          subject: :layer_count,
+        }
       }
 
       if shadow_from(column) is some(direction) {
@@ -80,7 +87,7 @@ fn draw_crease(edit paper: Picture, line: Line) {
     :x => for row in 0..paper.rows {
       column = line.at * cell_columns
       glyph = paper.get(column, row) else continue
-      paper.set(column, row, Glyph { ..glyph, char: '▏', ink: art.crease })
+      paper.set(column, row, Glyph { ..glyph, char: '▏', ink: art.crease, subject: :other })
     }
     :y => for column in 0..paper.columns {
       row = line.at * cell_rows - 1
@@ -101,7 +108,7 @@ fn draw_traveler(edit paper: Picture, traveler: Journey) {
         char,
         ink: art.chalk,
         paper: ground,
-        is_traveler: true,
+        subject: :traveler,
       })
     }
   }
@@ -153,7 +160,7 @@ fn mark_moon(edit frame: Frame, origin: (Int, Int), paper: Picture, moon: Moon) 
   (column, row) = corner(moon.place)
   style = Style { color: art.night.color(), background: art.moonlight.color(), bold: true }
   for offset, char in "(☾{moon.height})".char_list() {
-    if paper.get(column + offset, row) is some(glyph) and glyph.is_traveler { continue }
+    if paper.get(column + offset, row) is some(glyph) and glyph.subject is :traveler { continue }
     frame.put(origin.0 + column + offset, origin.1 + row, "{char}", style)
   }
 }

@@ -106,7 +106,7 @@ fn check_moon_mark(paper: Picture, moon: Moon) {
   marks = scenes.Marks.of(frame)
   for offset, char in "(☾{moon.height})".char_list() {
     (column, row) = (moon.place.x * cell_columns + offset, moon.place.y * cell_rows)
-    expected = if paper.get(column, row) is some(glyph) and glyph.is_traveler {
+    expected = if paper.get(column, row) is some(glyph) and glyph.subject is :traveler {
       glyph.char
     } else {
       char

@@ -1,12 +1,14 @@
 // The strip beside the board: the paper seen from the side, how hard each fold would be, and where
 // the traveler and the holes are on the flat sheet.
-import extra/tui { Frame, Style }
+import colors { ColorSupport }
+import extra/tui { Color, Frame, Style }
 import ./art { writing }
 import ./geometry { Place, Surface }
 import ./journey { Journey }
 import ./layout { Side }
 import ./level { Moon }
 import ./picture { Rgb }
+import ./sheet { Terrain }
 
 pub const columns = 26
 
@@ -14,29 +16,29 @@ pub const columns = 26
 const sky_rows = 7
 const moon_shape: [Str; 4] = [" ###", "##", "##", " ###"]
 
-pub fn draw(edit frame: Frame, traveler: Journey, moon: Moon) {
+pub fn draw(edit frame: Frame, traveler: Journey, moon: Moon, palette: ColorSupport) {
   draw_dots(edit frame, (0, 0), (columns, sky_rows), (x, y) => {
-    sky_dot(traveler, moon, x - 1, 2 * sky_rows - 1 - y)
+    sky_dot(traveler, moon, x - 1, 2 * sky_rows - 1 - y)?.color()
   })
 
   for row, (text, ink) in status_lines(traveler, moon) {
     frame.put(1, sky_rows + row, text, writing(ink))
   }
 
-  draw_flat_side(edit frame, (1, 13), traveler, :front)
-  draw_flat_side(edit frame, (14, 13), traveler, :back)
+  draw_flat_side(edit frame, (1, 13), traveler, :front, palette)
+  draw_flat_side(edit frame, (14, 13), traveler, :back, palette)
 }
 
-fn draw_dots(edit frame: Frame, origin: (Int, Int), size: (Int, Int), dot: fn(Int, Int) -> Rgb?) {
+fn draw_dots(edit frame: Frame, origin: (Int, Int), size: (Int, Int), dot: fn(Int, Int) -> Color?) {
   for row in 0..size.1 {
     for column in 0..size.0 {
       (block, ink, ground) = match (dot(column, 2 * row), dot(column, 2 * row + 1)) {
-        (some(upper), lower) => ("▀", upper, lower else art.night)
-        (none, some(lower)) => ("▄", lower, art.night)
+        (some(upper), lower) => ("▀", upper, lower else art.night.color())
+        (none, some(lower)) => ("▄", lower, art.night.color())
         (none, none) => continue
       }
 
-      style = Style { color: ink.color(), background: ground.color() }
+      style = Style { color: ink, background: ground }
       frame.put(origin.0 + column, origin.1 + row, block, style)
     }
   }
@@ -89,7 +91,13 @@ fn fold_outlook(traveler: Journey, crease: Size) -> (Text, Rgb) {
   ("makes {layers} {"■".repeat(layers)}{"□".repeat(traveler.max_layers - layers)}", art.crease)
 }
 
-fn draw_flat_side(edit frame: Frame, origin: (Int, Int), traveler: Journey, side: Side) {
+fn draw_flat_side(
+  edit frame: Frame,
+  origin: (Int, Int),
+  traveler: Journey,
+  side: Side,
+  palette: ColorSupport,
+) {
   sheet = traveler.sheet
   up: Surface = if side is :front { :top } else { :bottom }
   is_her_side = traveler.side_showing(traveler.cell) == side
@@ -103,10 +111,25 @@ fn draw_flat_side(edit frame: Frame, origin: (Int, Int), traveler: Journey, side
     (x, y) => {
       if y >= sheet.height { return none }
       cell = y * sheet.width + sheet.turned_place(Place { x, y }, up).x
-      if is_her_side and cell == traveler.cell { return art.cloak }
+      if is_her_side and cell == traveler.cell { return art.cloak.color() }
       if traveler.holes[cell] { return none }
-      stamp = art.stamp(sheet.terrain(cell, side))
-      art.paper(side).toward(stamp.ink, stamp.wash).toward(stamp.ink, stamp.wash)
+      ground_dot(sheet.terrain(cell, side), side, palette)
     },
   )
+}
+
+// A dot has no pattern, and rounding to 16 colors would give several grounds the same one, or hers.
+fn ground_dot(terrain: Terrain, side: Side, palette: ColorSupport) -> Color {
+  stamp = art.stamp(terrain)
+  tint = art.paper(side).toward(stamp.ink, stamp.wash).toward(stamp.ink, stamp.wash).color()
+  if palette is not :ansi16 { return tint }
+
+  match terrain {
+    :meadow | :flowers | :hole => tint
+    :bridge => :yellow
+    :water => :cyan
+    :forest => :green
+    :mountain => picture.dark_gray
+    :wall => :magenta
+  }
 }

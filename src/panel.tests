@@ -36,16 +36,16 @@ test "the side view has a dot for each layer, and two for the traveler" {
 
 test "the flat sheet says which side she is on" {
   var frame = Frame.new((columns, 18))
-  draw(edit frame, after([]), levels[stairs].moon)
+  draw(edit frame, after([]), levels[stairs].moon, :true_color)
   expect frame.text().contains("front (here)") and not frame.text().contains("back (here)")
-  draw(edit frame, after(levels[stairs].solution()), levels[stairs].moon)
+  draw(edit frame, after(levels[stairs].solution()), levels[stairs].moon, :true_color)
   expect frame.text().contains("back (here)") and frame.text().contains("Height 4 of 4")
 }
 
-fn drawn(traveler: Journey, moon: Moon) -> Frame {
+fn drawn(traveler: Journey, moon: Moon, palette: ColorSupport = :true_color) -> Frame {
   var frame = Frame.new((columns, 18))
   for row in 0..frame.rows { frame.put(0, row, " ".repeat(columns), writing(art.chalk)) }
-  draw(edit frame, traveler, moon)
+  draw(edit frame, traveler, moon, palette)
   frame
 }
 
@@ -159,7 +159,7 @@ test "in any palette, dots of one color on a little sheet stand for one thing" {
   game = each(0..=levels.size)
   for scene in if game < levels.size { scenes.of_game(game) } else { on_every_ground() } {
     model = scene.model
-    marks = Marks.on_terminal(drawn(scene.real, model.map.moon), palette)
+    marks = Marks.on_terminal(drawn(scene.real, model.map.moon, palette), palette)
     for (left, is_front_up) in [(1, true), (14, false)] {
       var meanings = Map<Rgb, Text>()
       for y in 0..model.height {

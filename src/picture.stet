@@ -22,16 +22,32 @@ fn blend(from: Int, to: Int, amount: Percent) -> u8 { u8(from + (to - from) * am
 
 pub fn Rgb.color(self) -> Color { :rgb(@red, @green, @blue) }
 
-// The codes that select this color on a terminal that has only 16.
-fn Rgb.ansi16_codes(self) -> Text {
-  tui.format_runs([tui.Run { text: "x", style: Style { color: @color() } }], :ansi16)
+// Whether a terminal that has only 16 colors shows these two as one.
+fn is_same_of_16(first: Color, second: Color) -> Bool {
+  ansi16_codes(first) == ansi16_codes(second)
 }
+
+fn ansi16_codes(color: Color) -> Text {
+  tui.format_runs([tui.Run { text: "x", style: Style { color } }], :ansi16)
+}
+
+pub const dark_gray: Color = :numbered(8)
+const bright_green: Color = :numbered(10)
+const bright_blue: Color = :numbered(12)
+const bright_white: Color = :numbered(15)
+const dark_green: Color = :numbered(22)
+
+// Those of the 16 colors from which bright white stands out more than black does.
+const dark_colors: [Color; 5] = [:black, :red, :blue, :magenta, bright_blue]
+
+// What a glyph is a part of.
+pub type Subject = traveler | tree | layer_count | other
 
 pub data Glyph {
   char: Char,
   ink: Rgb,
   paper: Rgb,
-  is_traveler: Bool = false,
+  subject: Subject = :other,
   is_underlined: Bool = false,
 }
 
@@ -39,13 +55,21 @@ pub fn Glyph.shaded(self, amount: Percent) -> Glyph {
   Glyph { ..self, ink: @ink.toward(rgb(0), amount), paper: @paper.toward(rgb(0), amount) }
 }
 
-// With 16 colors, an ink is often rounded to the color of its paper. Black then takes its place, or
-// white if the paper is black.
-fn Glyph.visible_ink(self, palette: ColorSupport) -> Rgb {
-  if palette != :ansi16 or @char == ' ' { return @ink }
-
-  paper = @paper.ansi16_codes()
-  [@ink, rgb(0)].first_where(ink => ink.ansi16_codes() != paper) else rgb(0xffffff)
+// A terminal with fewer colors rounds an ink to the nearest that it has. That's often a gray, or
+// with 16 the color of its paper.
+fn Glyph.visible_ink(self, palette: ColorSupport) -> Color {
+  paper = @paper.color()
+  match (palette, @subject) {
+    (:ansi16, :layer_count) => {
+      if dark_colors.any(dark => is_same_of_16(dark, paper)) { bright_white } else { :black }
+    }
+    (:ansi16, :tree) => if is_same_of_16(:green, paper) { bright_green } else { :green }
+    (:ansi16, _) if @char != ' ' => {
+      [@ink.color(), :black].first_where(ink => not is_same_of_16(ink, paper)) else bright_white
+    }
+    (:ansi256, :tree) => dark_green
+    else => @ink.color()
+  }
 }
 
 // It's transparent wherever it has no glyph.
@@ -69,9 +93,9 @@ pub fn Picture.paint(self, edit frame: Frame, left: Int, top: Int, palette: Colo
   for at, slot in @glyphs {
     glyph = slot else continue
     style = Style {
-      color: glyph.visible_ink(palette).color(),
+      color: glyph.visible_ink(palette),
       background: glyph.paper.color(),
-      bold: glyph.is_traveler,
+      bold: glyph.subject is :traveler,
       underline: glyph.is_underlined,
     }
 

@@ -2,7 +2,6 @@
 import colors { ColorSupport }
 import random
 import extra/tui { Color, Frame, Style }
-import ./art
 import ./atlas { levels }
 import ./geometry
 import ./paper_model { Twins, open_country, random_move }

@@ -106,7 +106,7 @@ fn draw_screen(
     none => board.draw(edit desk, state.traveler(), state.surface_shown(), moon, palette)
   }
 
-  panel.draw(edit strip, state.traveler(), moon)
+  panel.draw(edit strip, state.traveler(), moon, palette)
   frame.put_frame(0, 1, desk)
   frame.put_frame(53, 1, strip)
   draw_title(edit frame, state)

@@ -313,7 +313,7 @@ test "the title and the row of moons follow the maps, in whatever order they're 
 test "the screen has the whole panel, for her journey as it is now" {
   for state in along_route(each(0..levels.size)) {
     var strip = blank((panel.columns, 18))
-    panel.draw(edit strip, state.traveler(), state.level().moon)
+    panel.draw(edit strip, state.traveler(), state.level().moon, :true_color)
     (expected, marks) = (Marks.of(strip), Marks.of(state.screen()))
     for row in 0..strip.rows {
       for column in 0..strip.columns {
