@@ -674,3 +674,34 @@ test "with 256 colors, the trees are green on the front and on the flap" {
   crown = folded_walls(:ansi256).at(3 + 4 * each(10, 4), 2)
   expect crown.char == '▟' and scenes.is_green(crown.style.color)
 }
+
+test "the game can be played with Caps Lock on" {
+  var player = Player.new()
+  expect score(player.press("WWDD1DDS")) == "Moves 8 Best 8"
+  expect score(player.press("ZZY")) == "Moves 7 Best 8"
+  expect score(player.press("R")) == "Moves 0 Best 8"
+  expect score(player.press("WWDD1U")) == "Moves 6 Best 8"
+  expect player.press("NNNNNNNB").contains("7. Down the Well")
+  expect score(player.press("DDSDDDDP S1AA")) == "Moves 13 Best 13"
+
+  player.resize((79, 24))
+  _ = player.press("Z")
+  player.resize((80, 24))
+  expect score(player.press("")) == "Moves 13 Best 13"
+  player.resize((79, 24))
+  _ = player.press("Q")
+  expect player.session.has_quit()
+}
+
+test "Shift-Up, Shift-Tab, Ctrl-A and Alt-A stop a way being shown, and otherwise do nothing" {
+  key = each("\x1b[1;2A", "\x1b[Z", "\x01", "\x1ba")
+  check_takes_over(key)
+  expect screen_after("ww" + key) == screen_after("ww")
+}
+
+fn check_takes_over(key: Str) {
+  var player = Player.new()
+  _ = player.press("?")
+  expect player.wait(600ms).contains("Press any key to take over")
+  expect player.press(key) == screen_after("ww") and player.wait(2s) == screen_after("ww")
+}
