@@ -705,3 +705,62 @@ fn check_takes_over(key: Str) {
   expect player.wait(600ms).contains("Press any key to take over")
   expect player.press(key) == screen_after("ww") and player.wait(2s) == screen_after("ww")
 }
+
+// A player in each kind of state, in a window that's large enough and in one that isn't.
+fn each_player() -> Player {
+  var player = Player.new()
+  _ = player.press(each("", "u", "1", "\t", "?", "bp", "wwz", "wwdd1dds"))
+  player.resize(each((80, 24), (79, 24)))
+  player
+}
+
+// The game after an event, and whether it has quit. The player is left as it was.
+fn Player.outcome_of(self, event: tui.Event) -> (App, Bool) {
+  var trial = Player { ..Player.new(@size), state: @state }
+  trial.session.send_event(event)
+  _ = trial.press("")
+  (trial.state, trial.session.has_quit())
+}
+
+test "a capital always does what its small letter does" {
+  player = each_player()
+  for at in 0..26 {
+    (capital, small) = (Char('A' + u8(at)), Char('a' + u8(at)))
+    for mods in [tui.Mods.plain, :alt] {
+      expect player.outcome_of(:key(:char(capital), mods))
+        == player.outcome_of(:key(:char(small), mods))
+    }
+  }
+}
+
+fn all_keys() -> List<Key> {
+  List.filled_by(95, at => Key.char(Char(' ' + u8(at))))
+    + List.filled_by(12, at => Key.function(at + 1))
+    + [:char('é'), :enter, :tab, :backspace, :escape, :up, :down, :left, :right]
+    + [:home, :end, :page_up, :page_down, :insert, :delete]
+}
+
+fn is_quit(key: Key, mods: tui.Mods) -> Bool {
+  (key, mods) is (:char('q' | 'Q'), :plain) | (:char('c'), :ctrl)
+}
+
+test "a key that doesn't quit only stops a way being shown, whatever is held with it" {
+  mods = each(tui.Mods.all.filter(held => not held.has_super))
+  var player = Player.new(), stopped = Player.new()
+  _ = player.press("w?")
+  _ = stopped.press("wr")
+  for key in all_keys() {
+    (state, has_quit) = player.outcome_of(:key(key, mods))
+    expect has_quit == is_quit(key, mods)
+    expect has_quit or state == stopped.state
+  }
+}
+
+test "at other times, a key does nothing with Shift, Ctrl or Alt, but Ctrl-C quits" {
+  mods = each(tui.Mods.all.filter(held => held != :plain and not held.has_super))
+  var player = Player.new()
+  _ = player.press("wwz")
+  for key in all_keys() {
+    expect player.outcome_of(:key(key, mods)) == (player.state, is_quit(key, mods))
+  }
+}
