@@ -22,6 +22,7 @@
 16. Redo makes only what was undone, and only on the map on the desk.
 17. A game never writes over a save that it finds isn't its own, and says so whenever it couldn't save.
 18. With no option, a relative XDG_STATE_HOME never decides where the save is.
+19. Caps Lock never changes what a key does.
 
 ## Other rules
 - Each map gives the most layers that its paper takes. A fold is too thick if any stack would have more.
@@ -48,7 +49,7 @@
 - At a moon that hasn't been earned, the screen says that the way was shown, and how to earn it.
 - Below 80 by 24, `q` is the only one of the game's keys that acts. A way that's being shown waits, as does a motion of the paper, and goes on when the map is back.
 - While the other side is shown, a move only turns the paper back. Undo and redo turn it back and act at once.
-- While the way is being shown, `y` only stops it, as `z` does.
+- While the way is being shown, any key stops it, with Shift, Ctrl or Alt too, and does nothing else, but `q` and Ctrl-C also quit, and Ctrl-Z also suspends. A paste isn't a key, and nor is a code that the terminal library doesn't know, such as the keypad's 5 without Num Lock.
 - The moon's mark never hides her, even while the paper moves. When she stands below the moon, in view and with the paper at rest, none of it shows.
 - With 16, 256 or full colors, every ground's pattern shows on both sides of the paper at any height, and no words are dark blue on black. With 16, a mark that would have its paper's color is black, or bright green if it's a tree.
 - With 16 colors, every layer count is black or bright white, whichever has more contrast with its ground in xterm's colors.

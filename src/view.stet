@@ -1,7 +1,7 @@
 // What the screen shows, and what each key does.
 import colors { ColorSupport }
 import extra/term_ui as ui
-import extra/tui { Frame, Key, Style }
+import extra/tui { Frame, Key, Mods, Style }
 import ./app { App }
 import ./art { writing }
 import ./atlas { levels }
@@ -30,13 +30,27 @@ pub fn show(
   claim if window.0 < 80 or window.1 < 24 { identical(state, old state) }
 
   ui.intercept_keys(event => {
-    :key(key, :plain) = event else return false
+    :key(typed, mods) = event else return false
+    key = plain_key(typed, mods) else {
+      if has_room(window) { state.stop_tour() }
+      return false  // Ctrl-C and Ctrl-Z go on to quit and suspend.
+    }
+
     if key is :char('q') { ui.quit() } else if has_room(window) { press(edit state, key) }
     true
   })
 
   if has_room(window) { run_timers(edit state) }
   ui.canvas((edit frame) => draw_screen(edit frame, state, palette, has_save_failed))
+}
+
+// The key as the game knows it, or none if Shift, Ctrl or Alt makes it another.
+fn plain_key(key: Key, mods: Mods) -> Key? {
+  match (key, mods) {
+    (:char(char), :plain) => :char(char.lower_ascii())
+    (_, :plain) => key
+    else => none
+  }
 }
 
 fn run_timers(edit state: App) {

@@ -430,9 +430,9 @@ test "a way that's being shown waits while the window is too small" {
   expect player.wait(3s).contains(shown_line)
 }
 
-// Each printable key but q, and then Tab, Enter, Backspace and the arrows.
+// Each printable key but q and Q, and then Tab, Enter, Backspace and the arrows.
 fn keys_but_quit() -> List<Text> {
-  List.filled_by(95, at => "{Char(' ' + u8(at))}").filter(key => key != "q")
+  List.filled_by(95, at => "{Char(' ' + u8(at))}").filter(key => key.lower_ascii() != "q")
     + ["\t", "\r", "\x7f", "\x1b[A", "\x1b[B", "\x1b[C", "\x1b[D"]
 }
 
@@ -726,7 +726,7 @@ test "a capital always does what its small letter does" {
   player = each_player()
   for at in 0..26 {
     (capital, small) = (Char('A' + u8(at)), Char('a' + u8(at)))
-    for mods in [tui.Mods.plain, :alt] {
+    for mods in [Mods.plain, :alt] {
       expect player.outcome_of(:key(:char(capital), mods))
         == player.outcome_of(:key(:char(small), mods))
     }
@@ -740,12 +740,12 @@ fn all_keys() -> List<Key> {
     + [:home, :end, :page_up, :page_down, :insert, :delete]
 }
 
-fn is_quit(key: Key, mods: tui.Mods) -> Bool {
+fn is_quit(key: Key, mods: Mods) -> Bool {
   (key, mods) is (:char('q' | 'Q'), :plain) | (:char('c'), :ctrl)
 }
 
 test "a key that doesn't quit only stops a way being shown, whatever is held with it" {
-  mods = each(tui.Mods.all.filter(held => not held.has_super))
+  mods = each(Mods.all.filter(held => not held.has_super))
   var player = Player.new(), stopped = Player.new()
   _ = player.press("w?")
   _ = stopped.press("wr")
@@ -757,7 +757,7 @@ test "a key that doesn't quit only stops a way being shown, whatever is held wit
 }
 
 test "at other times, a key does nothing with Shift, Ctrl or Alt, but Ctrl-C quits" {
-  mods = each(tui.Mods.all.filter(held => held != :plain and not held.has_super))
+  mods = each(Mods.all.filter(held => held != :plain and not held.has_super))
   var player = Player.new()
   _ = player.press("wwz")
   for key in all_keys() {
