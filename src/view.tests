@@ -764,3 +764,11 @@ test "at other times, a key does nothing with Shift, Ctrl or Alt, but Ctrl-C qui
     expect player.outcome_of(:key(key, mods)) == (player.state, is_quit(key, mods))
   }
 }
+
+test "Backspace undoes, and stops a way being shown, where it sends Ctrl-H" {
+  var player = Player.new()
+  expect score(player.press("ww\x08")) == "Moves 1"
+  expect score(player.press("y")) == "Moves 2"
+  expect score(player.press("\x7f")) == "Moves 1"
+  check_takes_over("\x08")
+}
