@@ -772,3 +772,14 @@ test "Backspace undoes, and stops a way being shown, where it sends Ctrl-H" {
   expect score(player.press("\x7f")) == "Moves 1"
   check_takes_over("\x08")
 }
+
+fn event_for(typed: Str) -> tui.Event {
+  var parser = tui.InputParser.new(typed.size)
+  parser.push(typed)
+  parser.next() else panic("that isn't a whole key")
+}
+
+test "both of Backspace's codes always act alike, alone or with Alt" {
+  (player, alt) = (each_player(), each("", "\x1b"))
+  expect player.outcome_of(event_for(alt + "\x08")) == player.outcome_of(event_for(alt + "\x7f"))
+}
