@@ -22,7 +22,7 @@
 16. Redo makes only what was undone, and only on the map on the desk.
 17. A game never writes over a save that it finds isn't its own, and says so whenever it couldn't save.
 18. With no option, a relative XDG_STATE_HOME never decides where the save is.
-19. Caps Lock never changes what a key does.
+19. Caps Lock, and the code that Backspace sends, never change what a key does.
 
 ## Other rules
 - Each map gives the most layers that its paper takes. A fold is too thick if any stack would have more.

@@ -23,7 +23,7 @@ It needs a terminal of at least 80 by 24, and looks best with 256 colors or more
 | ? | Watch a way to the moon, until any key stops it. An attempt that includes a shown move earns nothing. |
 | q | Quit. |
 
-A capital does what its small letter does.
+A capital does what its small letter does, and Backspace may send either of its codes.
 
 The front of the paper is cream and its back is lilac. A digit in a cell's corner counts the layers there. `(☾4)` marks the place below the moon: stand there on four layers or more. The panel shows her row from the side, what each fold would do, and both sides of the flat sheet.
 

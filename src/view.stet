@@ -48,6 +48,7 @@ pub fn show(
 fn plain_key(key: Key, mods: Mods) -> Key? {
   match (key, mods) {
     (:char(char), :plain) => :char(char.lower_ascii())
+    (:char('h'), :ctrl) => :backspace  // as some terminals send it
     (_, :plain) => key
     else => none
   }

@@ -761,6 +761,7 @@ test "at other times, a key does nothing with Shift, Ctrl or Alt, but Ctrl-C qui
   var player = Player.new()
   _ = player.press("wwz")
   for key in all_keys() {
+    if (key, mods) is (:char('h'), :ctrl) { continue }  // That's Backspace.
     expect player.outcome_of(:key(key, mods)) == (player.state, is_quit(key, mods))
   }
 }
