@@ -39,6 +39,9 @@ The game starts where it stopped, with every map's attempt, moon and best, and a
 
 - **To begin again,** quit and delete the file `save`, or give `--save` a new folder.
 - **If a map has been redrawn,** its kept moves are made again on the new drawing. If they can't all be made, that map alone starts afresh, with nothing to undo or redo, and keeps its moon and best. If only undone moves can't be made, it keeps its attempt and has nothing to redo.
+- **Adding, removing or reordering maps spoils old saves.** One with another number of maps is refused, and after a reordering its moons and bests go to the wrong maps.
+- **`save` can't be a link out of its folder,** though the folder itself can be a link.
+- **The last moves may be unsaved** while the game is suspended, as by Ctrl-Z, or after a signal on a very slow disk.
 - **The game doesn't start** if the save is damaged or can't be read, if there's no usable folder, or if another game is running on it. It says which, exits with 1, and leaves the save as it was.
 - **If saving fails,** play goes on, and the screen shows "Not saved" until a save succeeds. The game tries again after each change and on leaving. If that last try fails, it says so, and `q` exits with 1.
 - **A game replaces only its own save,** which is the one that it last read or wrote, or tried to write. If it finds any other, even a damaged one, or another game is now running on the folder, it writes nothing, and that's a failed save. Otherwise a missing save is written again, if its folder is there. A save that's replaced in the very instant of a write may go unnoticed, so **quit before you restore a backup.**
