@@ -420,6 +420,19 @@ test "a backup or a damaged save that's put in place during play is left alone" 
   })
 }
 
+test "a backup of the game's own previous save is left alone too" with scenarios {
+  scenarios.run(main.main, autostart: false, () => {
+    game = left_open()
+    backup = read_file_bytes("kept/save") else panic("there's no save")
+    expect game.press_and_wait("d") == "Moves 3"
+
+    write_file("kept/save", backup)
+    game.process.type_text("d")
+    game.expect_to_quit_unsaved(was_replaced)
+    expect read_file_bytes("kept/save") == backup
+  })
+}
+
 test "a save that reached the disk though it failed is the game's own, after other failures too"
     with scenarios {
   scenarios.run(main.main, autostart: false, () => {
