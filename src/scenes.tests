@@ -1,4 +1,4 @@
-// What the tests of drawing share: many states of the paper, and a way to read a frame's colors.
+// What the tests of drawing share: many states of the paper, and ways to read a screen.
 import colors { ColorSupport }
 import random
 import extra/tui { Color, Frame, Style }
@@ -38,6 +38,9 @@ test "the games reach the states that are hardest to draw" {
   expect piles.any(pile => pile[pile.size - 1].has_hole and not pile[0].has_hole)
   expect piles.any(pile => pile[0].has_hole and not pile[pile.size - 1].has_hole)
 }
+
+// The words below the paper, such as "Moves 5 Best 8".
+pub fn score(screen: Str) -> Text { screen.lines()[18].first_bytes(52).words().list().join(" ") }
 
 pub data Mark { char: Char = ' ', style: Style = Style {} }
 

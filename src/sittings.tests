@@ -1,72 +1,22 @@
 // Whole sittings of the real main, on a simulated machine that has a disk of its own.
 import file_details
 import io
-import extra/tui
 import server/scenarios {
-  HostProcess, becomes_true, main_host, read_file, read_file_bytes, remove_file, run_command,
-  set_disk_fault, start_command, wait, write_file,
+  becomes_true, read_file, read_file_bytes, remove_file, run_command, set_disk_fault, wait,
+  write_file,
 }
-import ./main
 import ./save_format
+import ./sittings/sitting { Sitting, by_hand, expect_refusal, kept_save, on_machine }
 
-// A game that's running on a terminal.
-data Sitting { process: HostProcess }
+with scenarios
 
-fn Sitting.new(arguments: Str = "--save kept") -> Sitting {
-  sitting = Sitting { process: start_command(arguments, has_terminal: true) }
-  expect becomes_true(1s, () => sitting.shows("Fold and Walk"))
-  sitting
-}
-
-fn Sitting.screen(self) -> Text {
-  var pane = tui.Pane.new(80, 24, 0)
-  _ = pane.push(@process.terminal_output().bytes)
-  pane.frame(0).text()
-}
-
-fn Sitting.screen_at_rest(self) -> Text {
-  wait(1s)
-  @screen()
-}
-
-fn Sitting.shows(self, words: Str) -> Bool { @screen().contains(words) }
-
-// The words below the paper, such as "Moves 5 Best 8".
-fn Sitting.score(self) -> Text {
-  @screen().lines()[18].first_bytes(52).words().list().join(" ")
-}
-
-// Types the keys, and returns the score.
-fn Sitting.press(self, keys: Str) -> Text {
-  @process.type_text(keys)
-  wait(20ms)
-  @score()
-}
-
-fn Sitting.quit(self) -> Int? {
-  @process.type_text("q")
-  @process.wait_for_exit(5s)
-}
-
-fn Sitting.reopen(edit self) {
-  expect @quit() == 0
-  self = Sitting.new()
-}
-
-fn Sitting.watch(self) {
-  @process.type_text("?")
-  wait(4s)
-  expect @shows("She reaches up")
-}
-
-test "each map's attempt, and all that can be undone, outlast a sitting" with scenarios {
-  scenarios.run(main.main, autostart: false, () => {
+test "each map's attempt, and all that can be undone, outlast a sitting" {
+  on_machine(() => {
     var game = Sitting.new()
     start = game.screen()
     folded = ["wwdd1", "nsdd1"].map(keys => {
       _ = game.press(keys)
-      wait(1s)
-      game.screen()
+      game.screen_at_rest()
     })
 
     expect game.press("b") == "Moves 5" and game.screen() == folded[0]
@@ -77,8 +27,8 @@ test "each map's attempt, and all that can be undone, outlast a sitting" with sc
   })
 }
 
-test "a best outlasts a longer win and a sitting" with scenarios {
-  scenarios.run(main.main, autostart: false, () => {
+test "a best outlasts a longer win and a sitting" {
+  on_machine(() => {
     var game = Sitting.new()
     expect game.press("adwwdd1dds") == "Moves 10 Best 10"
     expect game.press("rwwpdz") == "Moves 2 Best 10"
@@ -89,8 +39,8 @@ test "a best outlasts a longer win and a sitting" with scenarios {
   })
 }
 
-test "a move that was shown is still shown in the next sitting" with scenarios {
-  scenarios.run(main.main, autostart: false, () => {
+test "a move that was shown is still shown in the next sitting" {
+  on_machine(() => {
     var game = Sitting.new()
     game.watch()
     _ = game.press("znb")
@@ -106,8 +56,8 @@ test "a move that was shown is still shown in the next sitting" with scenarios {
   })
 }
 
-test "undo goes back through the last sitting's tour, to the player's own attempt" with scenarios {
-  scenarios.run(main.main, autostart: false, () => {
+test "undo goes back through the last sitting's tour, to the player's own attempt" {
+  on_machine(() => {
     var game = Sitting.new()
     _ = game.press("wwdd1dd")
     game.watch()
@@ -120,19 +70,13 @@ test "undo goes back through the last sitting's tour, to the player's own attemp
 const no_folder =
   "there's no folder for the save, since neither HOME nor an absolute " + "XDG_STATE_HOME is set"
 
-fn expect_refusal(arguments: Str, reason: Str) {
-  result = run_command(arguments)
-  expect result.exit_code == 1 and result.stdout == ""
-  expect result.stderr == "fold-and-walk: {reason}. To play without saving, use --no-save\n"
-}
-
-test "a damaged save is refused, and left as it was" with scenarios {
-  scenarios.run(main.main, autostart: false, () => {
+test "a damaged save is refused, and left as it was" {
+  on_machine(() => {
     game = Sitting.new()
     _ = game.press("wwdd1dds")
     expect game.quit() == 0
 
-    good = read_file_bytes("kept/save") else panic("there's no save")
+    good = kept_save()
     var changed = copy good
     changed[good.size / 2] ^= 1
     damaged: List<(List<u8>, Text)> = [
@@ -153,18 +97,16 @@ test "a damaged save is refused, and left as it was" with scenarios {
   })
 }
 
-test "the game doesn't start without a folder to write in and a save that it can read"
-    with scenarios {
-  scenarios.run(main.main, autostart: false, files: [("file", ""), ("kept/save/inner", "")], () => {
+test "the game doesn't start without a folder to write in and a save that it can read" {
+  on_machine(files: [("file", ""), ("kept/save/inner", "")], () => {
     expect_refusal("", no_folder)
     expect_refusal("--save file", `can't use the folder file: it isn't a folder`)
     expect_refusal("--save kept", `can't read the save "kept/save": it's a folder`)
 
-    main_host()
-      .run_function(() => file_details.make_folder("closed", 0o555) catch e { panic("{e}") })
+    by_hand(() => file_details.make_folder("closed", 0o555))
     expect_refusal("--save closed", `can't use the folder closed: access is denied`)
 
-    main_host().run_function(() => file_details.make_pipe("save", 0o600) catch e { panic("{e}") })
+    by_hand(() => file_details.make_pipe("save", 0o600))
     expect_refusal(
       "--save .",
       `can't read the save "./save": it's a pipe, a socket or a device that can't be used here`,
@@ -172,13 +114,13 @@ test "the game doesn't start without a folder to write in and a save that it can
   })
 }
 
-test "only one game runs on a folder, and one with --no-save leaves it alone" with scenarios {
+test "only one game runs on a folder, and one with --no-save leaves it alone" {
   (variable, folder) = each(
     ("XDG_STATE_HOME=/state", "/state/fold-and-walk"),
     ("XDG_STATE_HOME=", "/home/player/.local/state/fold-and-walk"),
   )
 
-  scenarios.run(main.main, autostart: false, settings: ["HOME=/home/player", variable], () => {
+  on_machine(settings: ["HOME=/home/player", variable], () => {
     first = Sitting.new("")
     _ = first.press("ww")
     expect_refusal("", "another game is running on the folder {folder}")
@@ -193,16 +135,16 @@ test "only one game runs on a folder, and one with --no-save leaves it alone" wi
   })
 }
 
-test "--help gives both options, which can't be given together" with scenarios {
-  scenarios.run(main.main, autostart: false, () => {
+test "--help gives both options, which can't be given together" {
+  on_machine(() => {
     help = run_command("--help").stdout
     expect help.contains("--save DIR") and help.contains("--no-save")
     expect run_command("--save kept --no-save").exit_code == 2
   })
 }
 
-test "a kill loses nothing that's a second old, and the look isn't kept" with scenarios {
-  scenarios.run(main.main, autostart: false, () => {
+test "a kill loses nothing that's a second old, and the look isn't kept" {
+  on_machine(() => {
     killed = Sitting.new()
     for keys in ["nnnnnn", "ddsddddp s1", "\t"] { _ = killed.press(keys) }
     killed.process.resize(each(80, 79), 24)  // A small window stops the game's timers.
@@ -219,22 +161,22 @@ test "a kill loses nothing that's a second old, and the look isn't kept" with sc
   })
 }
 
-test "keys that keep coming don't put off the save" with scenarios {
-  scenarios.run(main.main, autostart: false, () => {
+test "keys that keep coming don't put off the save" {
+  on_machine(() => {
     game = Sitting.new()
     for moves in 1..=30 {
       game.process.type_text(if moves % 2 == 1 { "a" } else { "d" })
       wait(100ms)
       if moves >= 10 {
-        saved = save_format.decode(read_file_bytes("kept/save") else []) catch e { panic("{e}") }
+        saved = save_format.decode(kept_save()) catch e { panic("{e}") }
         expect saved.maps[0].causes.size > moves - 10
       }
     }
   })
 }
 
-test "q, Ctrl-C, SIGTERM and a closed terminal lose nothing, even during a save" with scenarios {
-  scenarios.run(main.main, autostart: false, () => {
+test "q, Ctrl-C, SIGTERM and a closed terminal lose nothing, even during a save" {
+  on_machine(() => {
     game = Sitting.new()
     if each(false, true) { set_disk_fault(:slow(30ms)) }
     for keys in ["w", "wd"] { _ = game.press(keys) }
@@ -252,8 +194,8 @@ test "q, Ctrl-C, SIGTERM and a closed terminal lose nothing, even during a save"
   })
 }
 
-test "play goes on while saving fails, and the screen and the exit say so" with scenarios {
-  scenarios.run(main.main, autostart: false, () => {
+test "play goes on while saving fails, and the screen and the exit say so" {
+  on_machine(() => {
     game = Sitting.new()
     _ = game.press("ww")
     wait(2s)
@@ -274,8 +216,8 @@ test "play goes on while saving fails, and the screen and the exit say so" with 
   })
 }
 
-test "a save that failed is tried again on leaving" with scenarios {
-  scenarios.run(main.main, autostart: false, () => {
+test "a save that failed is tried again on leaving" {
+  on_machine(() => {
     var game = Sitting.new()
     set_disk_fault(:full)
     _ = game.press("w")
@@ -288,8 +230,8 @@ test "a save that failed is tried again on leaving" with scenarios {
   })
 }
 
-test "whatever fails, the save is whole, and it's the latest if q exits with 0" with scenarios {
-  scenarios.run(main.main, autostart: false, () => {
+test "whatever fails, the save is whole, and it's the latest if q exits with 0" {
+  on_machine(() => {
     var game = Sitting.new()
     _ = game.press("w")
     game.reopen()
@@ -306,8 +248,8 @@ test "whatever fails, the save is whole, and it's the latest if q exits with 0" 
   })
 }
 
-test "each map keeps what can be redone, from one sitting to the next" with scenarios {
-  scenarios.run(main.main, autostart: false, () => {
+test "each map keeps what can be redone, from one sitting to the next" {
+  on_machine(() => {
     var game = Sitting.new()
     _ = game.press("wwdd1")
     first = game.screen_at_rest()
@@ -323,8 +265,8 @@ test "each map keeps what can be redone, from one sitting to the next" with scen
   })
 }
 
-test "what can be redone outlasts a kill" with scenarios {
-  scenarios.run(main.main, autostart: false, () => {
+test "what can be redone outlasts a kill" {
+  on_machine(() => {
     killed = Sitting.new()
     _ = killed.press("wwdd1ddszzzy")
     wait(2s)
@@ -336,20 +278,13 @@ test "what can be redone outlasts a kill" with scenarios {
   })
 }
 
-test "a sitting that changes only what can be redone is saved" with scenarios {
-  scenarios.run(main.main, autostart: false, () => {
+test "a sitting that changes only what can be redone is saved" {
+  on_machine(() => {
     var game = Sitting.new()
     expect game.press("wz") == "Moves 0"
     game.reopen()
     expect game.press("y") == "Moves 1"
   })
-}
-
-// Types the keys, and returns the score once they've had time to be saved.
-fn Sitting.press_and_wait(self, keys: Str) -> Text {
-  @process.type_text(keys)
-  wait(2s)
-  @score()
 }
 
 fn Sitting.expect_to_quit_unsaved(self, reason: Str) {
@@ -360,19 +295,14 @@ fn Sitting.expect_to_quit_unsaved(self, reason: Str) {
 const was_replaced = "it has been replaced by a save that isn't this game's"
 const is_taken = "another game is running on its folder"
 
-// Does what the player might do to the files, from another window.
-fn by_hand(change: fn() fails io.Error) {
-  main_host().run_function(() => change() catch e { panic("{e}") })
-}
-
 fn left_open() -> Sitting {
   game = Sitting.new()
   expect game.press_and_wait("ww") == "Moves 2"
   game
 }
 
-test "a game left open keeps off the save that another made in its folder's place" with scenarios {
-  scenarios.run(main.main, autostart: false, () => {
+test "a game left open keeps off the save that another made in its folder's place" {
+  on_machine(() => {
     first = left_open()
     is_moved = each(true, false)
     by_hand(() => if is_moved { io.rename("kept", "moved") } else { io.remove_tree("kept") })
@@ -387,8 +317,8 @@ test "a game left open keeps off the save that another made in its folder's plac
   })
 }
 
-test "a game left open writes nothing in a folder that another is now running on" with scenarios {
-  scenarios.run(main.main, autostart: false, () => {
+test "a game left open writes nothing in a folder that another is now running on" {
+  on_machine(() => {
     first = left_open()
     by_hand(() => io.remove_tree("kept"))
     second = Sitting.new()
@@ -400,8 +330,8 @@ test "a game left open writes nothing in a folder that another is now running on
   })
 }
 
-test "a backup or a damaged save that's put in place during play is left alone" with scenarios {
-  scenarios.run(main.main, autostart: false, () => {
+test "a backup or a damaged save that's put in place during play is left alone" {
+  on_machine(() => {
     winner = Sitting.new("--save backup")
     _ = winner.press("wwdd1dds")
     expect winner.quit() == 0
@@ -420,10 +350,10 @@ test "a backup or a damaged save that's put in place during play is left alone" 
   })
 }
 
-test "a backup of the game's own previous save is left alone too" with scenarios {
-  scenarios.run(main.main, autostart: false, () => {
+test "a backup of the game's own previous save is left alone too" {
+  on_machine(() => {
     game = left_open()
-    backup = read_file_bytes("kept/save") else panic("there's no save")
+    backup = kept_save()
     expect game.press_and_wait("d") == "Moves 3"
 
     write_file("kept/save", backup)
@@ -433,9 +363,8 @@ test "a backup of the game's own previous save is left alone too" with scenarios
   })
 }
 
-test "a save that reached the disk though it failed is the game's own, after other failures too"
-    with scenarios {
-  scenarios.run(main.main, autostart: false, () => {
+test "a save that reached the disk though it failed is the game's own, after other failures too" {
+  on_machine(() => {
     game = left_open()
     before = read_file_bytes("kept/save")
     set_disk_fault(:error_after(1))  // The file is synced and renamed, but its folder isn't synced.
@@ -450,8 +379,8 @@ test "a save that reached the disk though it failed is the game's own, after oth
   })
 }
 
-test "a save that's put in place while a slow disk holds up a write is left alone" with scenarios {
-  scenarios.run(main.main, autostart: false, () => {
+test "a save that's put in place while a slow disk holds up a write is left alone" {
+  on_machine(() => {
     game = left_open()
     set_disk_fault(:slow(1s))
     _ = game.press("d")
@@ -462,8 +391,8 @@ test "a save that's put in place while a slow disk holds up a write is left alon
   })
 }
 
-test "a save that can no longer be read is left alone, and a pipe isn't waited on" with scenarios {
-  scenarios.run(main.main, autostart: false, () => {
+test "a save that can no longer be read is left alone, and a pipe isn't waited on" {
+  on_machine(() => {
     game = left_open()
     write_file("kept/save", "hello")
     by_hand(() => file_details.chmod("kept/save", 0o200))
@@ -531,7 +460,7 @@ fn Machine.play(edit self, number: Size) {
   is_free = game.folder == @folder or @games.all(other => other.folder != @folder)
   has_failed = game.sitting.press_and_wait("rn").contains("Not saved")
   if @folder is some(folder) and is_free and (found is none or found == game.own) {
-    written = read_file_bytes("kept/save") else panic("there's no save")
+    written = kept_save()
     expect not has_failed and written != found
     @games[number] = OpenGame { ..game, folder, own: written }
     @backups.insert(0, written)
@@ -570,9 +499,9 @@ fn Machine.take_step(edit self, step: Step) {
 
 test "whatever is done to the files, a game saves exactly when it may, and otherwise says so" (
   steps: [Step; 12],
-) with scenarios {
+) {
   set_time_limit(120s)
-  scenarios.run(main.main, autostart: false, () => {
+  on_machine(() => {
     by_hand(() => io.make_folders("spare"))
     var machine = Machine {}
     machine.start()
@@ -584,13 +513,11 @@ test "whatever is done to the files, a game saves exactly when it may, and other
 
 const home_save = "/home/player/.local/state/fold-and-walk/save"
 
-fn working_folder() -> List<Text> {
-  main_host().run_function(() => io.list_names(".") catch e { panic("{e}") })
-}
+fn working_folder() -> List<Text> { by_hand(() => io.list_names(".")) }
 
-test "a relative XDG_STATE_HOME leaves the save under HOME" with scenarios {
+test "a relative XDG_STATE_HOME leaves the save under HOME" {
   variable = "XDG_STATE_HOME={each("~/.local/state", "state")}"
-  scenarios.run(main.main, autostart: false, settings: ["HOME=/home/player", variable], () => {
+  on_machine(settings: ["HOME=/home/player", variable], () => {
     before = working_folder()
     game = Sitting.new("")
     _ = game.press("wwdd1dds")
@@ -599,8 +526,8 @@ test "a relative XDG_STATE_HOME leaves the save under HOME" with scenarios {
   })
 }
 
-test "with no HOME, a relative XDG_STATE_HOME won't do, but a relative --save will" with scenarios {
-  scenarios.run(main.main, autostart: false, settings: ["XDG_STATE_HOME=state"], () => {
+test "with no HOME, a relative XDG_STATE_HOME won't do, but a relative --save will" {
+  on_machine(settings: ["XDG_STATE_HOME=state"], () => {
     before = working_folder()
     expect_refusal("", no_folder)
     expect working_folder() == before
@@ -624,10 +551,10 @@ table PathPiece | text: Str {
 test "whatever XDG_STATE_HOME is, the save is found from the root, or there's none" (
   pieces: [PathPiece?; 4],
   has_home: Bool,
-) with scenarios {
+) {
   value = pieces.filter_map(piece => piece?.text).join("")
   variables = ["XDG_STATE_HOME={value}", "HOME={if has_home { "/home/player" } else { "" }}"]
-  scenarios.run(main.main, autostart: false, settings: [variables[0], variables[1]], () => {
+  on_machine(settings: [variables[0], variables[1]], () => {
     is_absolute = value.get(0) == '/'
     named_save = "{value}/fold-and-walk/save"
 

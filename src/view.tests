@@ -1,7 +1,7 @@
 // A Session runs the view with no terminal.
 import ./journey { Move }
 import ./progress
-import ./scenes { Marks }
+import ./scenes { Marks, score }
 
 data Player { state: App, session: ui.Session, size: (Int, Int) }
 
@@ -501,11 +501,6 @@ test "no bracket hangs by her head at the moon, and Tab shows the whole mark" {
 
   _ = player.press("\t")
   expect player.wait(1s).contains("(☾2)")
-}
-
-// The words of the score, such as "Moves 5 Best 8".
-fn score(screen: Str) -> Text {
-  screen.lines()[score_row].first_bytes(52).words().list().join(" ")
 }
 
 test "each kind of move counts one, and a refusal or a look counts nothing" {
