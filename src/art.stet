@@ -1,5 +1,5 @@
 // The game's colors and little drawings.
-import extra/tui { Style }
+import extra/tui { Frame, Style }
 import ./layout { Side }
 import ./picture { Percent, Rgb, rgb }
 import ./sheet { Terrain }
@@ -16,6 +16,14 @@ pub const crease = rgb(0xd9600f)
 // The style of writing on the background.
 pub fn writing(ink: Rgb, is_bold: Bool = false) -> Style {
   Style { color: ink.color(), background: night.color(), bold: is_bold }
+}
+
+// A frame that has only the background.
+pub fn blank(size: (Int, Int)) -> Frame {
+  var frame = Frame.new(size)
+  for row in 0..frame.rows { frame.put(0, row, " ".repeat(frame.columns), writing(chalk)) }
+
+  frame
 }
 
 pub fn paper(side: Side) -> Rgb {

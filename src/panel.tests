@@ -43,8 +43,7 @@ test "the flat sheet says which side she is on" {
 }
 
 fn drawn(traveler: Journey, moon: Moon, palette: ColorSupport = :true_color) -> Frame {
-  var frame = Frame.new((columns, 18))
-  for row in 0..frame.rows { frame.put(0, row, " ".repeat(columns), writing(art.chalk)) }
+  var frame = art.blank((columns, 18))
   draw(edit frame, traveler, moon, palette)
   frame
 }

@@ -3,7 +3,7 @@ import colors { ColorSupport }
 import extra/term_ui as ui
 import extra/tui { Frame, Key, Mods, Style }
 import ./app { App }
-import ./art { writing }
+import ./art { blank, writing }
 import ./atlas { levels }
 import ./board
 import ./journey { Refusal }
@@ -62,7 +62,7 @@ fn run_timers(edit state: App) {
   }
 }
 
-fn press(edit state: App, key: Key) {
+pub fn press(edit state: App, key: Key) {
   if not state.tour.is_empty() { return state.stop_tour() }
 
   match key {
@@ -90,15 +90,6 @@ const key_help: [Str; 2] = [
   "arrows:walk,1-4:fold,u:unfold,p:punch,Space:go through,Tab:other side",
   "z:undo,y:redo,r:restart,n:next map,b:previous map,?:show the way,q:quit",
 ]
-
-fn blank(size: (Int, Int)) -> Frame {
-  var frame = Frame.new(size)
-  for row in 0..frame.rows {
-    frame.put(0, row, " ".repeat(frame.columns), writing(art.chalk))
-  }
-
-  frame
-}
 
 fn draw_screen(
   edit screen: Frame,

@@ -1,62 +1,15 @@
-// A Session runs the view with no terminal.
-import ./journey { Move }
 import ./progress
+import ./playing/player {
+  Player, after_keys, all_keys, along_route, arrow_keys_to_moon, each_player, is_quit, on_map,
+  screen_after, screen_of,
+}
 import ./scenes { Marks, score }
-
-data Player { state: App, session: ui.Session, size: (Int, Int) }
-
-fn Player.new(size: (Int, Int) = (80, 24)) -> Player {
-  Player { state: App.new(), session: ui.Session.new(size), size }
-}
-
-fn Player.resize(edit self, size: (Int, Int)) {
-  @size = size
-  @session.resize(size)
-}
-
-// Types the keys, and returns the text on the screen.
-fn Player.press(edit self, keys: Str) -> Text {
-  @session.send_keys(keys)
-  screen = @session.render((edit provider) => with ui.View = edit provider {
-    show(edit @state, @size, :true_color)
-  })
-
-  screen.text()
-}
-
-// Lets time pass, and returns the text on the screen.
-fn Player.wait(edit self, time: Duration) -> Text {
-  for _ in 0..time.ms() / motion.frame_time.ms() {
-    @session.advance(motion.frame_time)
-    _ = @press("")
-  }
-
-  @press("")
-}
-
-fn screen_after(keys: Str) -> Text {
-  var player = Player.new()
-  player.press(keys)
-}
-
-fn key_for(move: Move) -> Text {
-  match move {
-    :walk(:north) => "\x1b[A"
-    :walk(:south) => "\x1b[B"
-    :walk(:east) => "\x1b[C"
-    :walk(:west) => "\x1b[D"
-    :fold(crease) => "{crease + 1}"
-    :unfold => "u"
-    :punch => "p"
-    :go_through => " "
-  }
-}
 
 test "the whole game can be played from the keyboard" {
   var player = Player.new()
   for number, map in levels {
     expect player.press("").contains(map.title)
-    screen = player.press(map.solution().map(key_for).join(""))
+    screen = player.press(arrow_keys_to_moon(number))
     expect screen.contains("She reaches up")
     expect screen.contains("all 10 moons") == (number == 9)
     _ = player.press("\r")
@@ -104,8 +57,8 @@ test "any keys can be typed at any size" (choices: List<u8>, width: u8, height: 
 test "a fold comes to rest by itself, or at once at the next key" {
   var player = Player.new()
   moving = player.press("1")
-  at_rest = player.wait(1s)
-  expect at_rest != moving and at_rest == screen_after("1ad").replace("Moves 3", "Moves 1")
+  still = player.wait(1s)
+  expect still != moving and still == screen_after("1ad").replace("Moves 3", "Moves 1")
   expect player.session.next_timeout() is none
 }
 
@@ -200,13 +153,11 @@ test "all of each map fits on the screen, flat or folded, and Tab shows its othe
   number = each(0..levels.size)
   route = levels[number].solution()
   is_peeking = each(false, true)
-  var state = App.new()
-  for _ in 0..number { state.next_level() }
+  var state = on_map(number)
   for move in route[..each(0, route.size - 1)] { state.play(move) }
-  if is_peeking { press(edit state, :tab) }
-  state.come_to_rest()
+  state = after_keys(state, if is_peeking { "\t" } else { "" })
 
-  marks = Marks.of(state.screen())
+  marks = Marks.of(screen_of(state))
   hers = state.traveler().surface
   paper = board.paper_picture(state.traveler(), if is_peeking { hers.other() } else { hers })
   moon = levels[number].moon.place
@@ -224,31 +175,6 @@ test "all of each map fits on the screen, flat or folded, and Tab shows its othe
 test "she isn't told to stand farther from a crease when she is as far as the paper goes" {
   screen = screen_after("nnna2")
   expect screen.contains("That fold would cover her") and not screen.contains("farther")
-}
-
-// Each state of a sitting along a map's route, from the start to the moon, with the paper at rest.
-fn along_route(number: Size) -> List<App> {
-  var state = App.new()
-  for _ in 0..number { state.next_level() }
-
-  var states: List<App> = [state]
-  for move in levels[number].solution() {
-    state.play(move)
-    state.come_to_rest()
-    states.push(state)
-  }
-
-  states
-}
-
-fn App.come_to_rest(edit self) {
-  while not @frames.is_empty() { @next_frame() }
-}
-
-fn App.screen(self) -> Frame {
-  var screen = Frame.new((80, 24))
-  draw_screen(edit screen, self, :true_color)
-  screen
 }
 
 // A refusal's first sentence says what's in the way, and any other is advice.
@@ -276,14 +202,8 @@ test "Tab says that it shows the other side, at the moon too" {
 
 test "she is out of sight exactly when the screen says that this is the other side" {
   keys = each("", "\t", "\t\t", "\tw", "\tz", "\ty", "z\ty", "\tr", "\t?", "\tn")
-  var states = along_route(each(0..levels.size))
-  for edit state in states {
-    for key in keys.chars {
-      press(edit state, if key == '\t' { :tab } else { :char(key) })
-    }
-
-    state.come_to_rest()
-    screen = state.screen().text()
+  for state in along_route(each(0..levels.size)) {
+    screen = screen_of(after_keys(state, keys)).text()
     expect screen.contains(art.traveler[1]) != screen.contains("This is the other side")
   }
 }
@@ -296,8 +216,8 @@ test "she keeps her head when she folds from below the moon" {
 test "the title and the row of moons follow the maps, in whatever order they're won" {
   var player = Player.new()
   for number in reverse 0..levels.size {
-    _ = player.press("b{levels[number].solution().map(key_for).join("")}")
-    screen = player.state.screen()
+    _ = player.press("b{arrow_keys_to_moon(number)}")
+    screen = player.render()
     expect screen.text().contains(" {number + 1}. {levels[number].title}")
     expect screen.text().contains("all 10 moons") == (number == 0)
 
@@ -314,7 +234,7 @@ test "the screen has the whole panel, for her journey as it is now" {
   for state in along_route(each(0..levels.size)) {
     var strip = blank((panel.columns, 18))
     panel.draw(edit strip, state.traveler(), state.level().moon, :true_color)
-    (expected, marks) = (Marks.of(strip), Marks.of(state.screen()))
+    (expected, marks) = (Marks.of(strip), Marks.of(screen_of(state)))
     for row in 0..strip.rows {
       for column in 0..strip.columns {
         expect marks.at(53 + column, 1 + row) == expected.at(column, row)
@@ -324,12 +244,12 @@ test "the screen has the whole panel, for her journey as it is now" {
 }
 
 test "the moon's mark stays where it is while the paper turns" {
-  var state = copy along_route(each(0..levels.size))[0]
+  var state = on_map(each(0..levels.size))
   (sheet, moon) = (state.traveler().sheet, state.level().moon.place)
   (column, row) = (27 - 2 * sheet.width + 4 * moon.x, 10 - sheet.height + 2 * moon.y)
   state.peek()
   for _ in 0..=state.frames.size {
-    expect Marks.of(state.screen()).at(column, row).char == '☾'
+    expect Marks.of(screen_of(state)).at(column, row).char == '☾'
     state.next_frame()
   }
 }
@@ -370,14 +290,6 @@ test "a refusal doesn't come back after a look at the other side" {
 test "a hole that pierces no wall is no shortcut on map 6 or map 8" {
   keys = each("nnnnndd1du2p ss", "nnnnnddp 1au2ss", "nnnnnnndddp 23dssauu3aa")
   expect not screen_after(keys).contains("She reaches up")
-}
-
-// Asks for the way, and waits until she is at the moon.
-fn Player.watch(edit self) -> Text {
-  _ = @press("?")
-  while not @state.tour.is_empty() { _ = @wait(tour_pace) }
-  expect @state.is_at_moon()
-  @press("")
 }
 
 const shown_line = "That way was shown. Press r to earn this moon, or Enter for the next map."
@@ -430,20 +342,13 @@ test "a way that's being shown waits while the window is too small" {
   expect player.wait(3s).contains(shown_line)
 }
 
-// Each printable key but q and Q, and then Tab, Enter, Backspace and the arrows.
-fn keys_but_quit() -> List<Text> {
-  List.filled_by(95, at => "{Char(' ' + u8(at))}").filter(key => key.lower_ascii() != "q")
-    + ["\t", "\r", "\x7f", "\x1b[A", "\x1b[B", "\x1b[C", "\x1b[D"]
-}
-
 test "while the map can't be shown, neither a key nor time changes anything, and q quits" {
-  var player = Player.new()
-  _ = player.press(each("", "ww", "u", "1", "\t", "?", "bp", "wwz", "wwdd1dds"))
+  var player = each_player(each((79, 24), (80, 23), (200, 23), (79, 60), (1, 1), (0, 0)))
   before = copy player.state
-  player.resize(each((79, 24), (80, 23), (200, 23), (79, 60), (1, 1), (0, 0)))
   player.session.advance(each(0s, 1s))  // A timer may fall due just as the window shrinks.
-  for key in keys_but_quit() {
-    _ = player.press(key)
+  for key in all_keys().filter(key => not is_quit(key, :plain)) {
+    player.session.send_event(:key(key, :plain))
+    _ = player.render()
     expect player.state == before and not player.session.has_quit()
     player.session.advance(1s)
   }
@@ -482,15 +387,8 @@ fn is_dark_blue(color: tui.Color) -> Bool {
 
 test "in any palette, no words are dark blue on black" {
   palette = each(ColorSupport.ansi16, :ansi256, :true_color)
-  var state = App.new()
-  for key in each("", "u", "\t", "?", "nnn12", "bp", "wwdd1dds").chars {
-    press(edit state, if key == '\t' { :tab } else { :char(key) })
-  }
-
-  state.come_to_rest()
-  var screen = Frame.new(each((80, 24), (79, 24)))
-  draw_screen(edit screen, state, palette)
-  check_writing(screen, palette)
+  state = after_keys(App.new(), each("", "u", "\t", "?", "nnn12", "bp", "wwdd1dds"))
+  check_writing(screen_of(state, palette, each((80, 24), (79, 24))), palette)
 }
 
 test "no bracket hangs by her head at the moon, and Tab shows the whole mark" {
@@ -541,10 +439,9 @@ test "the score's row of the desk is free on every map" {
 }
 
 test "a failed save is shown, even in a window that's too small" {
-  var screen = Frame.new(each((80, 24), (79, 24)))
   has_save_failed = each(false, true)
-  draw_screen(edit screen, App.new(), :true_color, has_save_failed)
-  expect screen.text().contains("Not saved") == has_save_failed
+  var player = Player { ..Player.new(each((80, 24), (79, 24))), has_save_failed }
+  expect player.press("").contains("Not saved") == has_save_failed
 }
 
 test "five digits of each score fit beside the warning, and cover nothing" {
@@ -554,10 +451,9 @@ test "five digits of each score fit beside the warning, and cover nothing" {
     progress.Cause.move(:walk(if at % 2 == 0 { :west } else { :east }), :player)
   })
 
-  var screen = Frame.new((80, 24))
-  draw_screen(edit screen, App.restore(saved), :true_color, has_save_failed: true)
+  var player = Player { ..Player.new(state: App.restore(saved)), has_save_failed: true }
   words = "Moves 10000  Best 88888".pad_end(39) + "Not saved"
-  expect screen.text() == screen_after("wwdd1ddsr").replace("Moves 0  Best 8", words)
+  expect player.press("") == screen_after("wwdd1ddsr").replace("Moves 0  Best 8", words)
 }
 
 const nothing_to_redo = "There's nothing to redo."
@@ -565,9 +461,9 @@ const nothing_to_redo = "There's nothing to redo."
 test "redo goes on through all that was undone, and then says that there's no more" {
   var player = Player.new()
   swinging = player.press("wwdd1")
-  at_rest = player.wait(1s)
+  still = player.wait(1s)
   expect score(player.press("zzz")) == "Moves 2" and score(player.press("y")) == "Moves 3"
-  expect player.press("yy") == swinging and player.wait(1s) == at_rest
+  expect player.press("yy") == swinging and player.wait(1s) == still
 
   screen = player.press("y")
   expect score(screen) == "Moves 5" and screen.lines()[19].trim() == nothing_to_redo
@@ -617,8 +513,7 @@ test "a redone punch makes its hole again" {
 
 test "each move of each map's route is redone with the motion that it first had" {
   number = each(0..levels.size)
-  var state = App.new()
-  for _ in 0..number { state.next_level() }
+  var state = on_map(number)
   for move in levels[number].solution() {
     state.play(move)
     first = copy state
@@ -638,11 +533,7 @@ test "y only stops a way that's being shown" { expect screen_after("?y") == scre
 
 // Map 6 with its left edge folded in, as a terminal with these colors shows it.
 fn folded_walls(palette: ColorSupport) -> Marks {
-  var player = Player.new(), screen = Frame.new((80, 24))
-  _ = player.press("nnnnnaa1")
-  player.state.come_to_rest()
-  draw_screen(edit screen, player.state, palette)
-  Marks.on_terminal(screen, palette)
+  Marks.on_terminal(screen_of(after_keys(App.new(), "nnnnnaa1"), palette), palette)
 }
 
 test "with 16 colors, a count on blue is bright white" {
@@ -701,24 +592,16 @@ fn check_takes_over(key: Str) {
   expect player.press(key) == screen_after("ww") and player.wait(2s) == screen_after("ww")
 }
 
-// A player in each kind of state, in a window that's large enough and in one that isn't.
-fn each_player() -> Player {
-  var player = Player.new()
-  _ = player.press(each("", "u", "1", "\t", "?", "bp", "wwz", "wwdd1dds"))
-  player.resize(each((80, 24), (79, 24)))
-  player
-}
-
 // The game after an event, and whether it has quit. The player is left as it was.
 fn Player.outcome_of(self, event: tui.Event) -> (App, Bool) {
-  var trial = Player { ..Player.new(@size), state: @state }
+  var trial = Player.new(@size, @state)
   trial.session.send_event(event)
-  _ = trial.press("")
+  _ = trial.render()
   (trial.state, trial.session.has_quit())
 }
 
 test "a capital always does what its small letter does" {
-  player = each_player()
+  player = each_player(each((80, 24), (79, 24)))
   for at in 0..26 {
     (capital, small) = (Char('A' + u8(at)), Char('a' + u8(at)))
     for mods in [Mods.plain, :alt] {
@@ -726,17 +609,6 @@ test "a capital always does what its small letter does" {
         == player.outcome_of(:key(:char(small), mods))
     }
   }
-}
-
-fn all_keys() -> List<Key> {
-  List.filled_by(95, at => Key.char(Char(' ' + u8(at))))
-    + List.filled_by(12, at => Key.function(at + 1))
-    + [:char('é'), :enter, :tab, :backspace, :escape, :up, :down, :left, :right]
-    + [:home, :end, :page_up, :page_down, :insert, :delete]
-}
-
-fn is_quit(key: Key, mods: Mods) -> Bool {
-  (key, mods) is (:char('q' | 'Q'), :plain) | (:char('c'), :ctrl)
 }
 
 test "a key that doesn't quit only stops a way being shown, whatever is held with it" {
@@ -776,6 +648,6 @@ fn event_for(typed: Str) -> tui.Event {
 }
 
 test "both of Backspace's codes always act alike, alone or with Alt" {
-  (player, alt) = (each_player(), each("", "\x1b"))
+  (player, alt) = (each_player(each((80, 24), (79, 24))), each("", "\x1b"))
   expect player.outcome_of(event_for(alt + "\x08")) == player.outcome_of(event_for(alt + "\x7f"))
 }
