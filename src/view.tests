@@ -1,20 +1,9 @@
 import ./progress
 import ./playing/player {
   Player, after_keys, all_keys, along_route, arrow_keys_to_moon, each_player, is_quit, on_map,
-  screen_after, screen_of,
+  screen_after, screen_of, shown_line,
 }
 import ./scenes { Marks, score }
-
-test "the whole game can be played from the keyboard" {
-  var player = Player.new()
-  for number, map in levels {
-    expect player.press("").contains(map.title)
-    screen = player.press(arrow_keys_to_moon(number))
-    expect screen.contains("She reaches up")
-    expect screen.contains("all 10 moons") == (number == 9)
-    _ = player.press("\r")
-  }
-}
 
 test "each map's hint is shown in full" {
   number = each(0..levels.size)
@@ -39,19 +28,6 @@ test "she stays at the moon, and restarting remembers that she got there" {
   expect screen_after("wwdd1ddsaau").contains("She reaches up")
   again = screen_after("wwdd1ddsr")
   expect again.contains("● ○") and not again.contains("She reaches up")
-}
-
-test "a small terminal is asked to grow" {
-  var player = Player.new(each((79, 24), (80, 23)))
-  expect player.press("").contains("needs 80 by 24")
-}
-
-test "any keys can be typed at any size" (choices: List<u8>, width: u8, height: u8) {
-  set_time_limit(120s)  // Every fold and turn draws all of its frames.
-  keys = "wasd1234up zyrnb?\r\t"
-  var player = Player.new((width, height))
-  _ = player.press(choices.map(choice => "{Char(keys[choice % keys.size])}").join(""))
-  expect player.state.traveler().layout.thickest() <= player.state.level().max_layers
 }
 
 test "a fold comes to rest by itself, or at once at the next key" {
@@ -126,8 +102,6 @@ test "undo and restart touch only the map on the desk" {
 test "a refusal, a motion or a look at the other side is left behind with the map" {
   expect screen_after("{each("1w1", "w1", "1w\t")}nb") == screen_after("1w")
 }
-
-test "Enter leaves a map only at its moon" { expect screen_after("w\r") == screen_after("w") }
 
 test "each refusal says what's in the way" {
   (keys, words) = each(
@@ -292,8 +266,6 @@ test "a hole that pierces no wall is no shortcut on map 6 or map 8" {
   expect not screen_after(keys).contains("She reaches up")
 }
 
-const shown_line = "That way was shown. Press r to earn this moon, or Enter for the next map."
-
 test "finishing a way that was shown earns nothing, until a restart" {
   var player = Player.new()
   _ = player.watch()
@@ -319,76 +291,6 @@ test "an attempt is the player's own once every shown move is undone" {
   _ = player.press(before)
   _ = player.watch()
   expect player.press(after).contains("● ○")
-}
-
-test "keys do nothing while the window is too small" {
-  var player = Player.new()
-  before = player.press("ww")
-  player.resize((79, 24))
-  _ = player.press("ddn?")
-  player.resize((80, 24))
-  expect player.press("") == before
-  expect player.press("dd1dds").contains("● ○")
-}
-
-test "a way that's being shown waits while the window is too small" {
-  var player = Player.new()
-  _ = player.press("?")
-  before = player.wait(each(0s, 600ms, 1400ms))  // The last is in the middle of the fold.
-  player.resize((80, 23))
-  _ = player.wait(5s)
-  player.resize((80, 24))
-  expect player.press("") == before
-  expect player.wait(3s).contains(shown_line)
-}
-
-test "while the map can't be shown, neither a key nor time changes anything, and q quits" {
-  var player = each_player(each((79, 24), (80, 23), (200, 23), (79, 60), (1, 1), (0, 0)))
-  before = copy player.state
-  player.session.advance(each(0s, 1s))  // A timer may fall due just as the window shrinks.
-  for key in all_keys().filter(key => not is_quit(key, :plain)) {
-    player.session.send_event(:key(key, :plain))
-    _ = player.render()
-    expect player.state == before and not player.session.has_quit()
-    player.session.advance(1s)
-  }
-
-  _ = player.press("q")
-  expect player.session.has_quit()
-}
-
-test "keys act as soon as the window is large enough" {
-  var player = Player.new((79, 23))
-  _ = player.press("")
-  player.resize(each((80, 24), (200, 60)))
-  expect player.press("wwdd1dds").contains("● ○")
-}
-
-// The panel's drawings are made of half blocks, and all else that's on the night is writing.
-fn check_writing(screen: Frame, palette: ColorSupport) {
-  night = Marks.on_terminal(blank((1, 1)), palette).at(0, 0).style.background
-  words = Marks.on_terminal(screen, palette)
-    .inked()
-    .filter(mark => mark.style.background == night and not mark.char is '▀' | '▄')
-  expect not words.is_empty()
-  for mark in words {
-    expect mark.style.color != night and not is_dark_blue(mark.style.color)
-  }
-}
-
-fn is_dark_blue(color: tui.Color) -> Bool {
-  match color {
-    // These are the blues that have little or no red and green.
-    :blue | :numbered(4 | 12 | 17..=21 | 24..=27 | 54..=57 | 60..=63) => true
-    :rgb(red, green, blue) => max(red, green) < min(blue, 128)
-    else => false
-  }
-}
-
-test "in any palette, no words are dark blue on black" {
-  palette = each(ColorSupport.ansi16, :ansi256, :true_color)
-  state = after_keys(App.new(), each("", "u", "\t", "?", "nnn12", "bp", "wwdd1dds"))
-  check_writing(screen_of(state, palette, each((80, 24), (79, 24))), palette)
 }
 
 test "no bracket hangs by her head at the moon, and Tab shows the whole mark" {
@@ -530,124 +432,3 @@ test "a way that was shown earns nothing when it's redone" {
 }
 
 test "y only stops a way that's being shown" { expect screen_after("?y") == screen_after("") }
-
-// Map 6 with its left edge folded in, as a terminal with these colors shows it.
-fn folded_walls(palette: ColorSupport) -> Marks {
-  Marks.on_terminal(screen_of(after_keys(App.new(), "nnnnnaa1"), palette), palette)
-}
-
-test "with 16 colors, a count on blue is bright white" {
-  counts = folded_walls(:ansi16)
-    .inked()
-    .filter(mark => mark.char == '2' and mark.style.background is :blue | :numbered(12))
-  expect not counts.is_empty()
-  for mark in counts { expect mark.style.color == :numbered(15) }
-}
-
-test "with 16 colors, her dot isn't lost among the walls" {
-  marks = folded_walls(:ansi16)
-  front = List.filled_by(12 * 8, cell => marks.dot(54 + cell % 12, 30 + cell / 12))
-  expect front.count(dot => dot == marks.dot(54 + 8, 30 + 1)) == 1
-}
-
-test "with 16 colors, the back's forest, open ground, water and mountain all differ" {
-  marks = folded_walls(:ansi16)
-  dots = [0, 2, 6, 11].map(x => marks.dot(67 + x, 30))
-  for dot in dots { expect dots.count(other => other == dot) == 1 }
-}
-
-test "with 256 colors, the trees are green on the front and on the flap" {
-  crown = folded_walls(:ansi256).at(3 + 4 * each(10, 4), 2)
-  expect crown.char == '▟' and scenes.is_green(crown.style.color)
-}
-
-test "the game can be played with Caps Lock on" {
-  var player = Player.new()
-  expect score(player.press("WWDD1DDS")) == "Moves 8 Best 8"
-  expect score(player.press("ZZY")) == "Moves 7 Best 8"
-  expect score(player.press("R")) == "Moves 0 Best 8"
-  expect score(player.press("WWDD1U")) == "Moves 6 Best 8"
-  expect player.press("NNNNNNNB").contains("7. Down the Well")
-  expect score(player.press("DDSDDDDP S1AA")) == "Moves 13 Best 13"
-
-  player.resize((79, 24))
-  _ = player.press("Z")
-  player.resize((80, 24))
-  expect score(player.press("")) == "Moves 13 Best 13"
-  player.resize((79, 24))
-  _ = player.press("Q")
-  expect player.session.has_quit()
-}
-
-test "Shift-Up, Shift-Tab, Ctrl-A and Alt-A stop a way being shown, and otherwise do nothing" {
-  key = each("\x1b[1;2A", "\x1b[Z", "\x01", "\x1ba")
-  check_takes_over(key)
-  expect screen_after("ww" + key) == screen_after("ww")
-}
-
-fn check_takes_over(key: Str) {
-  var player = Player.new()
-  _ = player.press("?")
-  expect player.wait(600ms).contains("Press any key to take over")
-  expect player.press(key) == screen_after("ww") and player.wait(2s) == screen_after("ww")
-}
-
-// The game after an event, and whether it has quit. The player is left as it was.
-fn Player.outcome_of(self, event: tui.Event) -> (App, Bool) {
-  var trial = Player.new(@size, @state)
-  trial.session.send_event(event)
-  _ = trial.render()
-  (trial.state, trial.session.has_quit())
-}
-
-test "a capital always does what its small letter does" {
-  player = each_player(each((80, 24), (79, 24)))
-  for at in 0..26 {
-    (capital, small) = (Char('A' + u8(at)), Char('a' + u8(at)))
-    for mods in [Mods.plain, :alt] {
-      expect player.outcome_of(:key(:char(capital), mods))
-        == player.outcome_of(:key(:char(small), mods))
-    }
-  }
-}
-
-test "a key that doesn't quit only stops a way being shown, whatever is held with it" {
-  mods = each(Mods.all.filter(held => not held.has_super))
-  var player = Player.new(), stopped = Player.new()
-  _ = player.press("w?")
-  _ = stopped.press("wr")
-  for key in all_keys() {
-    (state, has_quit) = player.outcome_of(:key(key, mods))
-    expect has_quit == is_quit(key, mods)
-    expect has_quit or state == stopped.state
-  }
-}
-
-test "at other times, a key does nothing with Shift, Ctrl or Alt, but Ctrl-C quits" {
-  mods = each(Mods.all.filter(held => held != :plain and not held.has_super))
-  var player = Player.new()
-  _ = player.press("wwz")
-  for key in all_keys() {
-    if (key, mods) is (:char('h'), :ctrl) { continue }  // That's Backspace.
-    expect player.outcome_of(:key(key, mods)) == (player.state, is_quit(key, mods))
-  }
-}
-
-test "Backspace undoes, and stops a way being shown, where it sends Ctrl-H" {
-  var player = Player.new()
-  expect score(player.press("ww\x08")) == "Moves 1"
-  expect score(player.press("y")) == "Moves 2"
-  expect score(player.press("\x7f")) == "Moves 1"
-  check_takes_over("\x08")
-}
-
-fn event_for(typed: Str) -> tui.Event {
-  var parser = tui.InputParser.new(typed.size)
-  parser.push(typed)
-  parser.next() else panic("that isn't a whole key")
-}
-
-test "both of Backspace's codes always act alike, alone or with Alt" {
-  (player, alt) = (each_player(each((80, 24), (79, 24))), each("", "\x1b"))
-  expect player.outcome_of(event_for(alt + "\x08")) == player.outcome_of(event_for(alt + "\x7f"))
-}

@@ -7,6 +7,8 @@ import ../atlas { levels }
 import ../motion
 import ../view
 
+pub const shown_line = "That way was shown. Press r to earn this moon, or Enter for the next map."
+
 pub data Player {
   state: App,
   session: ui.Session,
