@@ -1,0 +1,18 @@
+import ./player { screen_after }
+
+test "leaving a map keeps the attempt, all that can be undone, and its moon" {
+  keys = each("1w", "1wrw", "wwdd1dds")
+  trip = each("nb", "bn", "nnnnnnnnnn", "nsdd1b")
+  undos = "z".repeat(each(1, 2, 4))
+  expect screen_after(keys + trip) == screen_after(keys)
+  expect screen_after(keys + trip + undos) == screen_after(keys + undos)
+}
+
+test "undo and restart touch only the map on the desk" {
+  expect screen_after("1wnz") == screen_after("n")
+  expect screen_after("1wn{each("z", "r", "szz")}b") == screen_after("1w")
+}
+
+test "a refusal, a motion or a look at the other side is left behind with the map" {
+  expect screen_after("{each("1w1", "w1", "1w\t")}nb") == screen_after("1w")
+}
