@@ -116,3 +116,14 @@ test "both of Backspace's codes always act alike, alone or with Alt" {
   (player, alt) = (each_player(each((80, 24), (79, 24))), each("", "\x1b"))
   expect player.outcome_of(event_for(alt + "\x08")) == player.outcome_of(event_for(alt + "\x7f"))
 }
+
+test "a paste neither plays, nor quits, nor stops a way being shown" {
+  paste = "\x1b[200~wwq\x1b[201~"
+  var player = Player.new()
+  expect player.press(paste) == screen_after("")
+
+  _ = player.press("?" + paste)
+  screen = player.wait(4s)
+  expect score(screen) == "Moves 8" and screen.contains("That way was shown")
+  expect not player.session.has_quit()
+}

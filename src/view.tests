@@ -183,3 +183,18 @@ test "no bracket hangs by her head at the moon, and Tab shows the whole mark" {
   _ = player.press("\t")
   expect player.wait(1s).contains("(☾2)")
 }
+
+test "the game is in the middle of a larger window" {
+  (size, left, top) = each(((100, 30), 10, 3), ((81, 25), 0, 0))
+  state = after_keys(App.new(), "wwdd1")
+  (snug, roomy) = (Marks.of(screen_of(state)), Marks.of(screen_of(state, size: size)))
+  for row in 0..size.1 {
+    for column in 0..size.0 {
+      if left <= column < left + 80 and top <= row < top + 24 {
+        expect roomy.at(column, row) == snug.at(column - left, row - top)
+      } else {
+        expect roomy.at(column, row).char == ' '
+      }
+    }
+  }
+}

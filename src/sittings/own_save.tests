@@ -13,6 +13,10 @@ const is_taken = "another game is running on its folder"
 
 fn Sitting.expect_to_quit_unsaved(self, reason: Str) {
   expect @quit() == 1
+  @expect_to_have_said(reason)
+}
+
+fn Sitting.expect_to_have_said(self, reason: Str) {
   expect @process.terminal_output().contains("fold-and-walk: couldn't save \"kept/save\": {reason}")
 }
 
@@ -124,5 +128,16 @@ test "a save that can no longer be read is left alone, and a pipe isn't waited o
     remove_file("kept/save")
     by_hand(() => file_details.make_pipe("kept/save", 0o600))
     game.expect_to_quit_unsaved("it's a pipe")
+  })
+}
+
+test "Ctrl-C says that the save was replaced, and still ends as interrupted" {
+  on_machine(() => {
+    game = left_open()
+    write_file("kept/save", "hello")
+    _ = game.press_and_wait("d")
+    game.process.type_text("\x03")
+    expect game.process.wait_for_exit(5s) == 130 and read_file("kept/save") == "hello"
+    game.expect_to_have_said(was_replaced)
   })
 }

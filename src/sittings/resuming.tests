@@ -1,6 +1,7 @@
 // What the next sitting finds of the last one.
+import codec
 import server/scenarios { wait }
-import ./sitting { Sitting, on_machine }
+import ./sitting { Sitting, kept_save, on_machine }
 
 with scenarios
 
@@ -115,5 +116,32 @@ test "what can be redone outlasts a kill" {
     game = Sitting.new()
     expect game.score() == "Moves 6 Best 8"
     expect game.press("yy") == "Moves 8 Best 8" and game.shows("She reaches up")
+  })
+}
+
+// An earlier build wrote this, after the keys in the test below.
+const earlier_save = """
+  466f6c6457616c6b0000000000000145627eab1a82858719a106aa03200738149c2662c25f18c13682c06f72c099efc2
+  5f18c13682c0eb49c099ef0a6cc25f18c13682c047a3c099efc25f18c13682c06f72c099efc25f18c13682c0eb49c099
+  efc25f18c13682c0eb49c099efc25f18c13682c06f72c099efc25f18c13682c06f72c099efc25f18c158bd00c099efc2
+  5f18c13682c06f72c099efc25f18c13682c06f72c099efc25f18c13682c05d23c099efc070efc25f18c13682c0eb49c0
+  99ef60e06060e06060e06060e06060e06062c25f18c158bd00c099efc25f18c13682c05d23c099efe069c25f18c13682
+  c06f72c099efc25f18c13682c06f72c099efc25f18c13682c05d23c099efc25f18c13682c06f72c099efc25f18c13682
+  c06f72c099efc25f18c13682c06f72c099efc25f18c13682c06f72c099efc25f18c01cfcc099efc25f18c0e3c1c099ef
+  60e06060e06060e060
+  """
+
+test "an earlier build's save opens, and the same keys still write the same bytes" {
+  earlier = codec.from_hex(earlier_save.replace("\n", "")) else panic("that isn't hex")
+  on_machine(files: [("earlier/save", earlier)], () => {
+    fresh = Sitting.new()
+    _ = fresh.press("adwwdd1ddsrwwdzznnnnnnddsddddp s1zz")
+    expect fresh.quit() == 0 and kept_save() == earlier
+
+    game = Sitting.new("--save earlier")
+    expect game.shows("7. Down the Well") and game.score() == "Moves 9"
+    expect game.press("yyaa") == "Moves 13 Best 13"
+    expect game.press("bbbbbb") == "Moves 1 Best 10"
+    expect game.press("yy") == "Moves 3 Best 10"
   })
 }

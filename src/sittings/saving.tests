@@ -1,7 +1,8 @@
 // When the save is written, and what happens when the disk fails.
+import io
 import server/scenarios { becomes_true, set_disk_fault, wait }
 import ../save_format
-import ./sitting { Sitting, kept_save, on_machine }
+import ./sitting { Sitting, by_hand, kept_save, on_machine }
 
 with scenarios
 
@@ -89,5 +90,18 @@ test "whatever fails, the save is whole, and it's the latest if q exits with 0" 
     if exit_code is none { game.process.signal(:kill) }
     score = Sitting.new().score()
     expect score == "Moves 3" or (exit_code != 0 and score is "Moves 1" | "Moves 2")
+  })
+}
+
+test "a sitting that changes nothing writes nothing, but turning to another map is a change" {
+  on_machine(() => {
+    idle = Sitting.new()
+    _ = idle.press_and_wait("uy\t")
+    expect idle.quit() == 0 and by_hand(() => io.list_names("kept")).is_empty()
+
+    var game = Sitting.new()
+    game.process.type_text("n")
+    game.reopen()
+    expect game.shows("2. The Bridge on the Back") and game.score() == "Moves 0"
   })
 }

@@ -109,6 +109,14 @@ test "with no HOME, a relative XDG_STATE_HOME won't do, but a relative --save wi
   })
 }
 
+test "a relative HOME is used as it's given" {
+  on_machine(settings: ["HOME=home"], () => {
+    game = Sitting.new("")
+    _ = game.press("w")
+    expect game.quit() == 0 and read_file_bytes("home/.local/state/fold-and-walk/save") is not none
+  })
+}
+
 table PathPiece | text: Str {
   slash         | "/"
   name          | "state"
