@@ -1,13 +1,14 @@
 // The game's colors and little drawings.
 import extra/tui { Frame, Style }
+import ./fewer_colors
+import ./full_color { Percent, Rgb, rgb }
 import ./layout { Side }
-import ./picture { Percent, Rgb, rgb }
 import ./sheet { Terrain }
 
 pub const night = rgb(0x14162b)
 pub const moonlight = rgb(0xffe27a)
 pub const chalk = rgb(0xe6e2d6)
-pub const faint = rgb(0x8a8da0)  // Any bluer, and 16 colors would round it to dark blue, not gray.
+pub const faint = fewer_colors.readable_gray
 pub const warning = rgb(0xff9a8a)
 pub const pencil = rgb(0x4a4038)
 pub const cloak = rgb(0xc4122f)
@@ -48,4 +49,17 @@ pub table stamp(terrain: Terrain) -> Stamp {
   :mountain => Stamp { rows: [` /\ `, `/  \`], ink: rgb(0x3e3a44), wash: 40 }
   :wall     => Stamp { rows: ["┴┬┴┬", "┬┴┬┴"], ink: rgb(0x7d2f1c), wash: 50 }
   :hole     => Stamp { rows: ["▗██▖", "▝██▘"], ink: night, wash: 0 }
+}
+
+// The paper under a ground's pattern.
+pub fn washed_paper(terrain: Terrain, side: Side) -> Rgb {
+  Stamp { ink, wash, .. } = stamp(terrain)
+  paper(side).toward(ink, wash)
+}
+
+// A ground as one color, for a dot that has no room for its pattern. A second wash stands in for
+// the pattern's ink, and sets the grounds further apart.
+pub fn tint(terrain: Terrain, side: Side) -> Rgb {
+  Stamp { ink, wash, .. } = stamp(terrain)
+  washed_paper(terrain, side).toward(ink, wash)
 }

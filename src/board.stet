@@ -2,10 +2,12 @@
 import colors { ColorSupport }
 import extra/tui { Frame, Style }
 import ./art { cell_columns, cell_rows }
+import ./fewer_colors
+import ./full_color { rgb }
 import ./geometry { Direction, Line, Place, Surface }
 import ./journey { Journey }
 import ./level { Moon }
-import ./picture { Glyph, Picture, Subject, rgb }
+import ./picture { Glyph, Picture, Subject }
 
 // The paper with one of its surfaces up. The traveler is in it if she is on that surface.
 pub fn paper_picture(traveler: Journey, surface: Surface) -> Picture {
@@ -31,7 +33,7 @@ fn draw_stack(edit paper: Picture, traveler: Journey, surface: Surface, on_desk:
 
   // Higher paper catches more of the moonlight.
   stamp = art.stamp(terrain)
-  var ground = art.paper(side).toward(stamp.ink, stamp.wash)
+  var ground = art.washed_paper(terrain, side)
   for _ in 1..layers { ground = ground.toward(rgb(0xffffff), 14) }
   is_closed_hole = traveler.holes[cell] and not traveler.is_pierced_through(place)
   ink = if is_closed_hole { ground.toward(art.pencil, 40) } else { stamp.ink }
@@ -139,8 +141,24 @@ pub fn draw_moving(edit frame: Frame, paper: Picture, moon: Moon, palette: Color
 // Returns the column and row of the paper's corner.
 fn paint_centered(edit frame: Frame, paper: Picture, palette: ColorSupport) -> (Int, Int) {
   origin = ((frame.columns - paper.columns) / 2, (frame.rows - paper.rows) / 2)
-  paper.paint(edit frame, origin.0, origin.1, palette)
+  paint(edit frame, origin, paper, palette)
   origin
+}
+
+pub fn paint(edit frame: Frame, origin: (Int, Int), paper: Picture, palette: ColorSupport) {
+  for row in 0..paper.rows {
+    for column in 0..paper.columns {
+      glyph = paper.get(column, row) else continue
+      style = Style {
+        color: fewer_colors.glyph_ink(glyph, palette),
+        background: glyph.paper.color(),
+        bold: glyph.subject is :traveler,
+        underline: glyph.is_underlined,
+      }
+
+      frame.put(origin.0 + column, origin.1 + row, "{glyph.char}", style)
+    }
+  }
 }
 
 fn label_creases(edit frame: Frame, origin: (Int, Int), traveler: Journey, surface: Surface) {

@@ -244,7 +244,7 @@ fn marks_shown(game: Size, palette: ColorSupport) -> List<Mark> {
 
   pictures.flat_map(paper => {
     var frame = Frame.new((paper.columns, paper.rows))
-    paper.paint(edit frame, 0, 0, palette)
+    paint(edit frame, (0, 0), paper, palette)
     Marks.on_terminal(frame, palette).inked()
   })
 }

@@ -3,12 +3,12 @@
 import colors { ColorSupport }
 import extra/tui { Color, Frame, Style }
 import ./art { writing }
+import ./fewer_colors
+import ./full_color { Rgb }
 import ./geometry { Place, Surface }
 import ./journey { Journey }
 import ./layout { Side }
 import ./level { Moon }
-import ./picture { Rgb }
-import ./sheet { Terrain }
 
 pub const columns = 26
 
@@ -113,23 +113,8 @@ fn draw_flat_side(
       cell = y * sheet.width + sheet.turned_place(Place { x, y }, up).x
       if is_her_side and cell == traveler.cell { return art.cloak.color() }
       if traveler.holes[cell] { return none }
-      ground_dot(sheet.terrain(cell, side), side, palette)
+      terrain = sheet.terrain(cell, side)
+      fewer_colors.ground_dot(terrain, art.tint(terrain, side), palette)
     },
   )
-}
-
-// A dot has no pattern, and rounding to 16 colors would give several grounds the same one, or hers.
-fn ground_dot(terrain: Terrain, side: Side, palette: ColorSupport) -> Color {
-  stamp = art.stamp(terrain)
-  tint = art.paper(side).toward(stamp.ink, stamp.wash).toward(stamp.ink, stamp.wash).color()
-  if palette is not :ansi16 { return tint }
-
-  match terrain {
-    :meadow | :flowers | :hole => tint
-    :bridge => :yellow
-    :water => :cyan
-    :forest => :green
-    :mountain => picture.dark_gray
-    :wall => :magenta
-  }
 }

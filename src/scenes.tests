@@ -3,9 +3,9 @@ import colors { ColorSupport }
 import random
 import extra/tui { Color, Frame, Style }
 import ./atlas { levels }
+import ./full_color { Rgb, rgb }
 import ./geometry
 import ./paper_model { Twins, open_country, random_move }
-import ./picture { Rgb, rgb }
 
 // There's a game for each map's route, and the rest are random.
 pub const game_count = levels.size + 4

@@ -1,11 +1,25 @@
-// What terminals with fewer colors show of whole screens. src/board.tests and src/panel.tests try
-// each drawing in every palette.
-import colors { ColorSupport }
+// src/board.tests and src/panel.tests also try each drawing in every palette.
 import extra/tui { Frame }
 import ./app { App }
 import ./art { blank }
+import ./board
+import ./full_color { Percent }
+import ./picture { Picture, Subject }
 import ./playing/player { after_keys, screen_of }
 import ./scenes { Marks }
+
+test "with 16 colors, any ink shows on any paper, however it's shaded" (
+  ink: Rgb,
+  paper: Rgb,
+  shade: Percent,
+  subject: Subject,
+) {
+  var drawing = Picture.new(1, 1), frame = Frame.new((1, 1))
+  drawing.set(0, 0, Glyph { char: '~', ink, paper, subject }.shaded(shade))
+  board.paint(edit frame, (0, 0), drawing, :ansi16)
+  style = Marks.on_terminal(frame, :ansi16).at(0, 0).style
+  expect style.color != style.background
+}
 
 // The panel's drawings are made of half blocks, and all else that's on the night is writing.
 fn check_writing(screen: Frame, palette: ColorSupport) {
