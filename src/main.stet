@@ -33,16 +33,12 @@ fn run_view(edit app: App) -> ui.Ending {
 }
 
 // Takes over the terminal, runs the view until it ends, saves, and then puts the terminal back.
-fn run_on_screen(edit app: App, edit keeper: Store?) -> ui.Ending {
+fn run_on_screen(edit app: App, edit store: Store?) -> ui.Ending {
   (ending, received) = terminal.full_screen(time_to_stop, screen => with ScreenIo = screen.io() {
-    how = tasks.cancel_when_with(
-      edit keeper,
-      () => run_view(edit app),
-      lent => { autosave.keep_up(edit lent) },
-    )
+    how = tasks.cancel_when_with(edit store, () => run_view(edit app), autosave.keep_up)
 
     // Signals are still caught here, so one that comes just after q can't cut this short.
-    as_cleanup(() => autosave.catch_up(edit keeper, app))
+    as_cleanup(() => autosave.catch_up(edit store, app))
     how
   })
 
@@ -51,9 +47,9 @@ fn run_on_screen(edit app: App, edit keeper: Store?) -> ui.Ending {
   ending
 }
 
-fn play(take app: App, take keeper: Store?) -> u8 {
-  with Autosave = autosave.Status.new(app) {
-    ending: ui.Ending? = run_on_screen(edit app, edit keeper) catch e {
+fn play(take app: App, take store: Store?) -> u8 {
+  with Autosave = autosave.Mailbox.new() {
+    ending: ui.Ending? = run_on_screen(edit app, edit store) catch e {
       Log.line("fold-and-walk: can't use the terminal: {e}")
       none
     }
@@ -82,8 +78,8 @@ fn save_folder(options: Options) -> Path {
 }
 
 fn resume(folder: Path) -> u8 {
-  var keeper = Store.open(folder)
-  play(if keeper.load() is some(saved) { App.restore(saved) } else { App.new() }, take keeper)
+  var store = Store.open(folder)
+  play(store.load(), take store)
 }
 
 fn main() -> u8 {
