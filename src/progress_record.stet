@@ -1,0 +1,133 @@
+// What's saved of a map, and how its history is made again from that.
+part of progress
+
+// What's saved of a map. It has moves and not positions, since the map may be redrawn.
+// The last of `undone` is the next to be redone.
+pub data Record { causes: List<Cause>, best: Size?, undone: List<Cause> = [] }
+
+pub fn Progress.record(self) -> Record {
+  Record {
+    causes: @earlier.map(change => change.cause),
+    best: @best,
+    undone: @later.map(undone => undone.cause),
+  }
+}
+
+spec fn is_record_of(kept: Progress, map: Level, record: Record) -> Bool {
+  kept.map.value == map
+    and record.best == kept.best
+    and has_causes(kept.earlier, record.causes)
+    and has_undone(kept.later, record.undone)
+}
+
+spec fn has_causes(earlier: [Change], causes: [Cause]) -> Bool {
+  causes.size == earlier.size and every at, change in earlier { causes[at] == change.cause }
+}
+
+spec fn has_undone(later: [Undone], causes: [Cause]) -> Bool {
+  causes.size == later.size and every at, undone in later { causes[at] == undone.cause }
+}
+
+// Makes the kept moves again. If they can't all be made, only the best is kept.
+pub fn Progress.restore(map: Level, record: Record) -> Progress {
+  claim result.map.value == map
+
+  // On a map that hasn't been redrawn, everything comes back as it was.
+  claim every kept: Progress {
+    if is_record_of(kept, map, record) { result == kept }
+  }
+
+  // On any map, either all the moves are kept or none is, and the best gets no worse.
+  claim has_causes(result.earlier, record.causes)
+    or (result.earlier.is_empty() and result.best == record.best)
+  claim is_no_worse(result.best, record.best)
+
+  // Either nothing can be redone, or all that was undone can, and all the moves were kept.
+  claim result.later.is_empty()
+    or (has_undone(result.later, record.undone) and has_causes(result.earlier, record.causes))
+
+  afresh = Progress { ..Progress.new(map), best: record.best }
+  var progress = copy afresh
+  for at, cause in record.causes {
+    invariant progress.map == afresh.map and is_no_worse(progress.best, record.best)
+    invariant has_causes(progress.earlier, record.causes[..at]) and progress.later.is_empty()
+    invariant every kept: Progress {
+      if is_record_of(kept, map, record) {
+        progress.earlier == kept.earlier[..at]
+          and progress.attempt == attempt_at(kept.earlier, kept.attempt, at)
+          and progress.best == kept.best
+      }
+    }
+
+    match cause {
+      :move(_, _) if progress.is_at_moon() => return afresh
+      :move(move, mover) => progress.make(move, mover) catch _ { return afresh }
+      :restart => progress.restart()
+    }
+  }
+
+  progress.later = progress.retrace(record.undone) else []
+  progress
+}
+
+// Where each of the undone moves and restarts would lead, if they can all still be made. She stays
+// where she is, so this earns nothing.
+fn Progress.retrace(self, undone: [Cause]) -> List<Undone>? {
+  claim if result is some(later) {
+    has_undone(later, undone) and can_follow(later, @attempt, @map.moon, @start)
+  }
+
+  claim every kept: Progress {
+    if kept.map == @map and kept.attempt == @attempt and has_undone(kept.later, undone) {
+      result == kept.later
+    }
+  }
+
+  var attempt = copy @attempt, ahead = List<Undone>()
+  for left, cause in reverse undone {
+    invariant ahead.size == undone.size - left
+    invariant attempt == attempt_with(ahead, @attempt, ahead.size - 1)
+    invariant attempt.traveler.max_layers == @start.max_layers
+    invariant every at, step in ahead { step.cause == undone[undone.size - 1 - at] }
+    invariant every at, step in ahead {
+      follows(step, attempt_with(ahead, @attempt, at - 1), @map.moon, @start)
+    }
+
+    invariant every kept: Progress {
+      if kept.map == @map and kept.attempt == @attempt and has_undone(kept.later, undone) {
+        attempt == attempt_with(kept.later, kept.attempt, left)
+          and every at, step in ahead { step == kept.later[undone.size - 1 - at] }
+      }
+    }
+
+    attempt = match cause {
+      :move(_, _) if @map.moon.is_reached_by(attempt.traveler) => return none
+      :move(move, mover) => attempt.after(move, mover) catch _ { return none }
+      :restart => Attempt { traveler: @start }
+    }
+
+    ahead.push(Undone { cause, after: attempt })
+  }
+
+  spec forward = ahead
+  ahead.reverse()
+  prove every at, step in ahead {
+    step == forward[ahead.size - 1 - at]
+      and attempt_with(ahead, @attempt, at + 1)
+        == attempt_with(forward, @attempt, ahead.size - 2 - at)
+  }
+
+  prove every at, step in ahead {
+    follows(step, attempt_with(ahead, @attempt, at + 1), @map.moon, @start)
+  } by {
+    spec mirror = ahead.size - 1 - at
+    prove follows(forward[mirror], attempt_with(forward, @attempt, mirror - 1), @map.moon, @start)
+    prove identical(step, forward[mirror])
+    prove identical(
+      attempt_with(ahead, @attempt, at + 1),
+      attempt_with(forward, @attempt, mirror - 1),
+    )
+  }
+
+  ahead
+}
