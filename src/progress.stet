@@ -60,9 +60,18 @@ pub fn Progress.is_at_moon(self) -> Bool { @map.moon.is_reached_by(@attempt.trav
 pub fn Progress.make(edit self, move: Move, mover: Mover) {
   proved require not @is_at_moon()
 
-  after = @attempt.after(move, mover)
-  @best = best_after(after, @map.moon, @best)
-  @earlier.push(Change { before: replace(edit @attempt, after), cause: :move(move, mover) })
+  @go_on_to(@attempt.after(move, mover), :move(move, mover))
+}
+
+pub fn Progress.restart(edit self) { @go_on_to(Attempt { traveler: @start }, :restart) }
+
+// Adds a move or a restart to the history, which forgets all that could be redone.
+fn Progress.go_on_to(edit self, take after: Attempt, cause: Cause) {
+  proved require leads_to(Change { before: @attempt, cause }, after, @map.moon, @start)
+  proved require after.traveler.max_layers == @map.max_layers
+
+  if cause is :move(_, _) { @best = best_after(after, @map.moon, @best) }
+  @earlier.push(Change { before: replace(edit @attempt, after), cause })
   @later.clear()
 }
 
@@ -80,12 +89,6 @@ fn moved(take traveler: Journey, move: Move) -> Journey {
 fn best_after(attempt: Attempt, moon: Moon, best: Size?) -> Size? {
   if not attempt.is_own or not moon.is_reached_by(attempt.traveler) { return best }
   min(attempt.moves, best else attempt.moves)
-}
-
-pub fn Progress.restart(edit self) {
-  fresh = Attempt { traveler: @start }
-  @earlier.push(Change { before: replace(edit @attempt, fresh), cause: :restart })
-  @later.clear()
 }
 
 pub fn Progress.undo(edit self) {

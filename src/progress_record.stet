@@ -51,6 +51,8 @@ pub fn Progress.restore(map: Level, record: Record) -> Progress {
   for at, cause in record.causes {
     invariant progress.map == afresh.map and is_no_worse(progress.best, record.best)
     invariant has_causes(progress.earlier, record.causes[..at]) and progress.later.is_empty()
+
+    // If this is the record of a history on this map, that history is made again up to here.
     invariant every kept: Progress {
       if is_record_of(kept, map, record) {
         progress.earlier == kept.earlier[..at]
@@ -59,11 +61,8 @@ pub fn Progress.restore(map: Level, record: Record) -> Progress {
       }
     }
 
-    match cause {
-      :move(_, _) if progress.is_at_moon() => return afresh
-      :move(move, mover) => progress.make(move, mover) catch _ { return afresh }
-      :restart => progress.restart()
-    }
+    after = progress.remake(progress.attempt, cause) else return afresh
+    progress.go_on_to(after, cause)
   }
 
   progress.later = progress.retrace(record.undone) else []
@@ -77,57 +76,42 @@ fn Progress.retrace(self, undone: [Cause]) -> List<Undone>? {
     has_undone(later, undone) and can_follow(later, @attempt, @map.moon, @start)
   }
 
+  // On a map that hasn't been redrawn, all that could be redone comes back as it was.
   claim every kept: Progress {
     if kept.map == @map and kept.attempt == @attempt and has_undone(kept.later, undone) {
       result == kept.later
     }
   }
 
-  var attempt = copy @attempt, ahead = List<Undone>()
+  // The next to be redone is the last, so the list's attempts are filled in from its end.
+  var later = undone.map(cause => Undone { cause, after: @attempt })
   for left, cause in reverse undone {
-    invariant ahead.size == undone.size - left
-    invariant attempt == attempt_with(ahead, @attempt, ahead.size - 1)
-    invariant attempt.traveler.max_layers == @start.max_layers
-    invariant every at, step in ahead { step.cause == undone[undone.size - 1 - at] }
-    invariant every at, step in ahead {
-      follows(step, attempt_with(ahead, @attempt, at - 1), @map.moon, @start)
+    invariant has_undone(later, undone)
+
+    // Each that has been filled in follows from the one that's redone before it.
+    invariant every at in left..later.size {
+      follows(later[at], attempt_with(later, @attempt, at + 1), @map.moon, @start)
     }
 
+    // If these were undone on this map, each has the attempt that it had then.
     invariant every kept: Progress {
       if kept.map == @map and kept.attempt == @attempt and has_undone(kept.later, undone) {
-        attempt == attempt_with(kept.later, kept.attempt, left)
-          and every at, step in ahead { step == kept.later[undone.size - 1 - at] }
+        every at in left..later.size { later[at] == kept.later[at] }
       }
     }
 
-    attempt = match cause {
-      :move(_, _) if @map.moon.is_reached_by(attempt.traveler) => return none
-      :move(move, mover) => attempt.after(move, mover) catch _ { return none }
-      :restart => Attempt { traveler: @start }
-    }
-
-    ahead.push(Undone { cause, after: attempt })
+    before = if left + 1 < later.size { later[left + 1].after } else { @attempt }
+    later[left].after = try @remake(before, cause)
   }
 
-  spec forward = ahead
-  ahead.reverse()
-  prove every at, step in ahead {
-    step == forward[ahead.size - 1 - at]
-      and attempt_with(ahead, @attempt, at + 1)
-        == attempt_with(forward, @attempt, ahead.size - 2 - at)
-  }
+  later
+}
 
-  prove every at, step in ahead {
-    follows(step, attempt_with(ahead, @attempt, at + 1), @map.moon, @start)
-  } by {
-    spec mirror = ahead.size - 1 - at
-    prove follows(forward[mirror], attempt_with(forward, @attempt, mirror - 1), @map.moon, @start)
-    prove identical(step, forward[mirror])
-    prove identical(
-      attempt_with(ahead, @attempt, at + 1),
-      attempt_with(forward, @attempt, mirror - 1),
-    )
+// Where a kept move or restart leads from this attempt, or none if this map doesn't allow it.
+fn Progress.remake(self, before: Attempt, cause: Cause) -> Attempt? {
+  match cause {
+    :move(_, _) if @map.moon.is_reached_by(before.traveler) => none
+    :move(move, mover) => before.after(move, mover) catch _ { none }
+    :restart => Attempt { traveler: @start }
   }
-
-  ahead
 }
