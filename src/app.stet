@@ -9,12 +9,15 @@ import ./progress { Cause, Change, Mover, Progress, Undone }
 import ./rules
 import ./save_format { Saved }
 
+// Why a key did nothing.
+pub type KeyRefusal = move(Refusal) | nothing_to_redo
+
 pub type App {
   pub readonly level_number: Size,
   // The App is copied for every key and frame, which mustn't copy each map's history.
   pub readonly maps: List<Frozen<Progress>>,
-  // Why the last move wasn't made.
-  pub readonly refusal: Refusal? = none,
+  // Why the last move or redo wasn't made.
+  pub readonly refusal: KeyRefusal? = none,
   // What's left to show of the paper's last motion. The move itself has already been made.
   pub readonly frames: List<Picture> = [],
   // The player is looking at the surface that she isn't on.
@@ -100,6 +103,19 @@ spec fn is_newly_recorded(before: Progress, cause: Cause, after: Progress) -> Bo
   is_recorded(before, cause, after) and after.later.is_empty()
 }
 
+// A move that leaves her at the moon, in the player's own attempt, makes that attempt's length the
+// best, unless the best is fewer already. Otherwise the best stays as it was.
+spec fn has_right_best(before: Progress, is_move: Bool, after: Progress) -> Bool {
+  if is_move and after.is_at_moon() and after.attempt.is_own {
+    after.best == match before.best {
+      some(best) if best < after.attempt.moves => best
+      else => after.attempt.moves
+    }
+  } else {
+    after.best == before.best
+  }
+}
+
 // Makes a move that the player chose.
 pub fn App.play(edit self, move: Move) {
   spec before = (old self).traveler()
@@ -114,19 +130,15 @@ pub fn App.play(edit self, move: Move) {
   }
 
   claim if is_heeded {
-    (@refusal is none) == rules.is_allowed(before, move)
-      and if @refusal is some(reason) { rules.is_refused_for(before, move, reason) }
+    if rules.is_allowed(before, move) {
+      @refusal is none
+    } else {
+      @refusal is some(:move(reason)) and rules.is_refused_for(before, move, reason)
+    }
   }
 
   claim not @is_peeking
-  claim if is_heeded and @is_at_moon() and @desk().attempt.is_own {
-    @desk().best == match (old self).desk().best {
-      some(best) if best < @desk().attempt.moves => best
-      else => @desk().attempt.moves
-    }
-  } else {
-    @desk().best == (old self).desk().best
-  }
+  claim has_right_best((old self).desk(), is_heeded, @desk())
 
   if @is_peeking { return @peek() }
   @make(move, :player)
@@ -138,7 +150,7 @@ fn App.make(edit self, move: Move, mover: Mover) {
   before = copy @traveler()
   @settle()
   @maps[@level_number].edit_value(desk => desk.make(move, mover)) catch reason {
-    @refusal = reason
+    @refusal = :move(reason)
     return
   }
 
@@ -212,14 +224,7 @@ pub fn App.redo(edit self) {
   claim not @is_peeking
 
   spec is_move = before.later.last() is some(redone) and redone.cause is :move(_, _)
-  claim if is_move and @is_at_moon() and @desk().attempt.is_own {
-    @desk().best == match before.best {
-      some(best) if best < @desk().attempt.moves => best
-      else => @desk().attempt.moves
-    }
-  } else {
-    @desk().best == before.best
-  }
+  claim has_right_best(before, is_move, @desk())
 
   @settle()
   next = @desk().later.last() else {

@@ -23,7 +23,6 @@ pub type Refusal =
   | already_pierced
   | no_hole
   | hole_is_closed
-  | nothing_to_redo
 
 pub type Journey {
   pub readonly sheet: Frozen<Sheet>,

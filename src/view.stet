@@ -2,7 +2,7 @@
 import colors { ColorSupport }
 import extra/term_ui as ui
 import extra/tui { Frame, Key, Mods, Style }
-import ./app { App }
+import ./app { App, KeyRefusal }
 import ./art { blank, writing }
 import ./atlas { levels }
 import ./board
@@ -176,7 +176,14 @@ fn draw_words(edit frame: Frame, state: App) {
   for row, line in tui.wrap([hint], columns - 4) { frame.put_row(2, 20 + row, line) }
 }
 
-fn explain(reason: Refusal) -> Text {
+fn explain(refusal: KeyRefusal) -> Text {
+  match refusal {
+    :move(reason) => explain_move(reason)
+    :nothing_to_redo => "There's nothing to redo."
+  }
+}
+
+fn explain_move(reason: Refusal) -> Text {
   match reason {
     :edge => "The paper ends there."
     :blocked(terrain) => "She can't cross the {terrain.name}."
@@ -190,7 +197,6 @@ fn explain(reason: Refusal) -> Text {
     :already_pierced => "There's already a hole right through. Press Space to go down it."
     :no_hole => "There's no hole here."
     :hole_is_closed => "There's whole paper under this hole."
-    :nothing_to_redo => "There's nothing to redo."
   }
 }
 
