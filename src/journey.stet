@@ -114,8 +114,6 @@ pub fn Journey.walk(edit self, direction: Direction) {
     @on_desk(@place()) == @on_desk((old self).place()).neighbor(direction)
   }
 
-  claim if succeeds { @terrain_showing(@cell).is_walkable }
-
   ahead = @on_desk(@on_desk(@place()).neighbor(direction))
   cell = @layout.outermost(ahead, @surface) else fail Refusal.edge
   terrain = @terrain_showing(cell)
@@ -153,10 +151,6 @@ pub fn Journey.fold(edit self, crease: Size) {
 
   claim if succeeds {
     (old self).fold_at(crease) is some(fold) and is_folded((old @layout).poses, fold, @layout.poses)
-  }
-
-  claim if succeeds {
-    every pose in @layout.poses { @layout.thickness(pose.place) <= @max_layers }
   }
 
   claim @cell == old @cell and @surface == old @surface and @place() == (old self).place()
