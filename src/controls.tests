@@ -1,6 +1,3 @@
-// Which keys the game takes, and what it makes of capitals, modifiers and Backspace's two codes.
-import extra/tui { Mods }
-import ./app { App }
 import ./atlas { levels }
 import ./playing/player { Player, all_keys, arrow_keys_to_moon, each_player, is_quit, screen_after }
 import ./scenes { score }

@@ -4,6 +4,7 @@ import extra/term_ui as ui
 import extra/tui { Frame, Key, Mods }
 import ../app { App }
 import ../atlas { levels }
+import ../controls
 import ../motion
 import ../view
 
@@ -114,7 +115,7 @@ pub fn at_rest(take state: App) -> App {
 // The game after these keys, with the paper at rest. This draws no screen, so it's quick.
 pub fn after_keys(take state: App, keys: Str) -> App {
   for key in keys.chars {
-    view.press(edit state, if key == '\t' { :tab } else { :char(key) })
+    controls.press(edit state, if key == '\t' { :tab } else { :char(key) })
   }
 
   at_rest(state)
