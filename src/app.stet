@@ -1,8 +1,8 @@
-// The state of a sitting: what has been done on each map, and which one is on the desk.
-import ./atlas { levels }
+// The state of a sitting: what has been done on each map, and which one is being played.
+import ./atlas { maps }
 import ./geometry { Surface }
 import ./journey { Journey, Move, Refusal }
-import ./level { Level, is_start_of }
+import ./paper_map { PaperMap, is_start_of }
 import ./motion
 import ./picture { Picture }
 import ./progress { Cause, Change, Mover, Progress, Undone }
@@ -13,9 +13,10 @@ import ./save_format { Saved }
 pub type KeyRefusal = move(Refusal) | nothing_to_redo
 
 pub type App {
-  pub readonly level_number: Size,
-  // The App is copied for every key and frame, which mustn't copy each map's history.
-  pub readonly maps: List<Frozen<Progress>>,
+  pub readonly map_number: Size,
+  // One for each map. The App is copied for every key and frame, which mustn't copy their
+  // histories.
+  pub readonly progress: List<Frozen<Progress>>,
   // Why the last move or redo wasn't made.
   pub readonly refusal: KeyRefusal? = none,
   // What's left to show of the paper's last motion. The move itself has already been made.
@@ -25,73 +26,72 @@ pub type App {
   // The rest of the way to the moon, while it's being shown.
   pub readonly tour: List<Move> = [],
 }
-  claim @level_number < levels.size and @maps.size == levels.size
-  claim every number, kept in @maps { kept.map.value == levels[number] }
-  // Nothing touches a map that isn't on the desk.
+  claim @map_number < maps.size and @progress.size == maps.size
+  claim every number, kept in @progress { kept.map.value == maps[number] }
+  // Nothing touches a map that isn't being played.
   claim every method {
-    every number, kept in @maps { number == old @level_number or kept == (old @maps)[number] }
+    every number, kept in @progress { number == old @map_number or kept == (old @progress)[number] }
   }
   // Only the player's own move, new or redone, earns a moon or changes a best.
   claim every method except [play, make, redo] {
-    every number, kept in @maps { kept.best == (old @maps)[number].best }
+    every number, kept in @progress { kept.best == (old @progress)[number].best }
   }
   // Nothing takes a moon away, or makes a best worse.
   claim every method {
-    every number, kept in old @maps {
-      if kept.best is some(before) { @maps[number].best is some(after) and after <= before }
+    every number, kept in old @progress {
+      if kept.best is some(before) { @progress[number].best is some(after) and after <= before }
     }
   }
   // Looking, the passing of a motion and turning to another map change nothing on any map.
   claim every method except [play, make, start_tour, continue_tour, undo, redo, restart] {
-    @maps == old @maps
+    @progress == old @progress
   }
-  claim every method except [next_level, previous_level, open] {
-    @level_number == old @level_number
-  }
+  claim every method except [next_map, previous_map, open] { @map_number == old @map_number }
 
 pub fn App.new() -> App {
-  claim result.level_number == 0
-  claim every number, kept in result.maps {
-    is_start_of(kept.attempt.traveler, levels[number])
+  claim result.map_number == 0
+  claim every number, kept in result.progress {
+    is_start_of(kept.attempt.traveler, maps[number])
       and kept.earlier.is_empty()
       and kept.best is none
   }
 
-  App { level_number: 0, maps: levels.map(map => Frozen.of(Progress.new(map))) }
+  App { map_number: 0, progress: maps.map(map => Frozen.of(Progress.new(map))) }
 }
 
 // The game without what a save leaves out.
-pub fn App.at_rest(self) -> App { App { level_number: @level_number, maps: @maps } }
+pub fn App.at_rest(self) -> App { App { map_number: @map_number, progress: @progress } }
 
 pub fn App.saved(self) -> Saved {
-  Saved { level_number: @level_number, maps: @maps.map(kept => kept.record()) }
+  Saved { level_number: @map_number, maps: @progress.map(kept => kept.record()) }
 }
 
 pub fn App.restore(saved: Saved) -> App {
-  maps = List.filled_by(levels.size, number => {
-    Frozen.of(Progress.restore(levels[number], saved.maps[number]))
+  progress = List.filled_by(maps.size, number => {
+    Frozen.of(Progress.restore(maps[number], saved.maps[number]))
   })
 
-  App { level_number: saved.level_number, maps }
+  App { map_number: saved.level_number, progress }
 }
 
-// A save can always be read, and brings back the desk's map and all that was done on every map.
+// A save can always be read, and brings back which map was being played, and all that was done on
+// every map.
 pub fn restoring_undoes_saving(game: App) -> Bool {
   claim succeeds and result
 
   file = save_format.encode(game.saved())
   restored = App.restore(save_format.decode(file))
-  restored.level_number == game.level_number and restored.maps == game.maps
+  restored.map_number == game.map_number and restored.progress == game.progress
 }
 
-pub fn App.level(self) -> read Level { levels[@level_number] }
+pub fn App.map(self) -> read PaperMap { maps[@map_number] }
 
-// What has been done on the map that's on the desk.
-pub fn App.desk(self) -> read Progress { @maps[@level_number].value }
+// What has been done on the map that's being played.
+pub fn App.current(self) -> read Progress { @progress[@map_number].value }
 
-pub fn App.traveler(self) -> read Journey { @desk().attempt.traveler }
+pub fn App.traveler(self) -> read Journey { @current().attempt.traveler }
 
-pub fn App.is_at_moon(self) -> Bool { @desk().is_at_moon() }
+pub fn App.is_at_moon(self) -> Bool { @current().is_at_moon() }
 
 // One more thing can be undone, which would bring back the attempt as it was.
 spec fn is_recorded(before: Progress, cause: Cause, after: Progress) -> Bool {
@@ -124,9 +124,9 @@ pub fn App.play(edit self, move: Move) {
   claim if is_made {
     rules.has_taken_effect(before, move, @traveler())
       and rules.changes_nothing_else(before, move, @traveler())
-      and is_newly_recorded((old self).desk(), :move(move, :player), @desk())
+      and is_newly_recorded((old self).current(), :move(move, :player), @current())
   } else {
-    @maps == old @maps
+    @progress == old @progress
   }
 
   claim if is_heeded {
@@ -138,7 +138,7 @@ pub fn App.play(edit self, move: Move) {
   }
 
   claim not @is_peeking
-  claim has_right_best((old self).desk(), is_heeded, @desk())
+  claim has_right_best((old self).current(), is_heeded, @current())
 
   if @is_peeking { return @peek() }
   @make(move, :player)
@@ -149,7 +149,7 @@ fn App.make(edit self, move: Move, mover: Mover) {
 
   before = copy @traveler()
   @settle()
-  @maps[@level_number].edit_value(desk => desk.make(move, mover)) catch reason {
+  @progress[@map_number].edit_value(current => current.make(move, mover)) catch reason {
     @refusal = :move(reason)
     return
   }
@@ -158,18 +158,18 @@ fn App.make(edit self, move: Move, mover: Mover) {
 }
 
 pub fn App.start_tour(edit self) {
-  claim is_newly_recorded((old self).desk(), :restart, @desk())
+  claim is_newly_recorded((old self).current(), :restart, @current())
 
   @restart()
-  @tour = @level().solution()
+  @tour = @map().solution()
 }
 
 pub fn App.continue_tour(edit self) {
   // The tour never moves her without leaving its mark on the attempt.
-  claim @maps == old @maps
+  claim @progress == old @progress
     or ((old @tour).first() is some(move)
-      and is_newly_recorded((old self).desk(), :move(move, :tour), @desk())
-      and not @desk().attempt.is_own)
+      and is_newly_recorded((old self).current(), :move(move, :tour), @current())
+      and not @current().attempt.is_own)
 
   if not @tour.is_empty() { @make(@tour.remove(0), :tour) }
 }
@@ -199,35 +199,35 @@ pub fn App.next_frame(edit self) {
 }
 
 pub fn App.undo(edit self) {
-  spec before = (old self).desk()
+  spec before = (old self).current()
   claim match before.earlier.last() {
-    none => @desk() == before
-    some(change) => before.earlier == @desk().earlier + [change]
-      and @desk().attempt == change.before
-      and @desk().later == before.later + [Undone { cause: change.cause, after: before.attempt }]
+    none => @current() == before
+    some(change) => before.earlier == @current().earlier + [change]
+      and @current().attempt == change.before
+      and @current().later == before.later + [Undone { cause: change.cause, after: before.attempt }]
   }
 
   @settle()
-  @maps[@level_number].edit_value(desk => desk.undo())
+  @progress[@map_number].edit_value(current => current.undo())
 }
 
 pub fn App.redo(edit self) {
-  spec before = (old self).desk()
+  spec before = (old self).current()
   claim match before.later.last() {
-    none => @desk() == before and @refusal == :nothing_to_redo
-    some(undone) => before.later == @desk().later + [undone]
-      and @desk().attempt == undone.after
-      and is_recorded(before, undone.cause, @desk())
+    none => @current() == before and @refusal == :nothing_to_redo
+    some(undone) => before.later == @current().later + [undone]
+      and @current().attempt == undone.after
+      and is_recorded(before, undone.cause, @current())
       and @refusal is none
   }
 
   claim not @is_peeking
 
   spec is_move = before.later.last() is some(redone) and redone.cause is :move(_, _)
-  claim has_right_best(before, is_move, @desk())
+  claim has_right_best(before, is_move, @current())
 
   @settle()
-  next = @desk().later.last() else {
+  next = @current().later.last() else {
     @refusal = :nothing_to_redo
     return
   }
@@ -236,14 +236,14 @@ pub fn App.redo(edit self) {
     @frames = motion.of_move(@traveler(), move, next.after.traveler)
   }
 
-  @maps[@level_number].edit_value(desk => desk.redo())
+  @progress[@map_number].edit_value(current => current.redo())
 }
 
 // Undoing any number of moves and restarts, and redoing as many, leaves every map as it was.
 pub fn redoing_reverses_undoing(edit game: App, count: Size) {
-  require count <= game.desk().earlier.size
+  require count <= game.current().earlier.size
 
-  claim game.level_number == old game.level_number and game.maps == old game.maps
+  claim game.map_number == old game.map_number and game.progress == old game.progress
 
   if count == 0 { return }
   game.undo()
@@ -253,21 +253,21 @@ pub fn redoing_reverses_undoing(edit game: App, count: Size) {
 
 // This can be undone too, in case the key was pressed by mistake.
 pub fn App.restart(edit self) {
-  claim is_start_of(@traveler(), levels[@level_number])
-  claim is_newly_recorded((old self).desk(), :restart, @desk())
+  claim is_start_of(@traveler(), maps[@map_number])
+  claim is_newly_recorded((old self).current(), :restart, @current())
 
   @settle()
-  @maps[@level_number].edit_value(desk => desk.restart())
+  @progress[@map_number].edit_value(current => current.restart())
 }
 
-pub fn App.next_level(edit self) { @open((@level_number + 1) % levels.size) }
+pub fn App.next_map(edit self) { @open((@map_number + 1) % maps.size) }
 
-pub fn App.previous_level(edit self) { @open((@level_number - 1).floor_mod(levels.size)) }
+pub fn App.previous_map(edit self) { @open((@map_number - 1).floor_mod(maps.size)) }
 
-fn App.open(edit self, level_number: Size) {
-  require level_number < levels.size
+fn App.open(edit self, map_number: Size) {
+  require map_number < maps.size
 
-  claim @level_number == level_number
+  claim @map_number == map_number
 
-  self = App { level_number, maps: @maps }
+  self = App { map_number, progress: @progress }
 }

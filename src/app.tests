@@ -32,7 +32,7 @@ data Diary {
 }
 
 fn Diary.way_left(self) -> List<Move> {
-  copy levels[0].solution()[@attempt.size - 2 * @attempt.count(entry => entry is :back)..]
+  copy maps[0].solution()[@attempt.size - 2 * @attempt.count(entry => entry is :back)..]
 }
 
 fn Diary.go_on_to(edit self, take attempt: List<Entry>) {
@@ -47,7 +47,7 @@ fn App.reopened(self) -> App {
 
 // Does the same in the game and in the diary, and checks that they still agree.
 fn act(edit game: App, edit diary: Diary, action: Action) {
-  route = levels[0].solution()
+  route = maps[0].solution()
   match action {
     :play(count) => for move in diary.way_left().first_items(count) {
       game.play(move)
@@ -87,13 +87,13 @@ fn act(edit game: App, edit diary: Diary, action: Action) {
       diary.go_on_to([])
     }
     :leave_and_return => {
-      game.next_level()
+      game.next_map()
       game.play(:walk(:south))
       game.restart()
       for _ in 0..3 { game.undo() }
       game.redo()
       game.undo()
-      game.previous_level()
+      game.previous_map()
     }
     :reopen => game = game.reopened()
     :refused_move => game.play(:punch)
@@ -104,9 +104,9 @@ fn act(edit game: App, edit diary: Diary, action: Action) {
   }
 
   expect game.is_at_moon() == diary.way_left().is_empty()
-  expect game.maps[0].is_earned() == not diary.wins.is_empty()
-  expect game.maps[0].attempt.moves == diary.attempt.size
-  expect game.maps[0].best == diary.wins.min()
+  expect game.progress[0].is_earned() == not diary.wins.is_empty()
+  expect game.progress[0].attempt.moves == diary.attempt.size
+  expect game.progress[0].best == diary.wins.min()
 }
 
 test "a moon is earned exactly by an attempt that's all the player's own" (actions: Actions) {
@@ -120,7 +120,7 @@ test "a long sitting on all the maps comes back from its save, with the paper at
   for _ in 0..20 {
     for _ in 0..40 {
       match rng.below(22) {
-        0 => game.next_level()
+        0 => game.next_map()
         1 => game.start_tour()
         2 => game.undo()
         3 => game.peek()
@@ -131,12 +131,12 @@ test "a long sitting on all the maps comes back from its save, with the paper at
       }
     }
 
-    expect game.reopened() == App { level_number: game.level_number, maps: game.maps }
+    expect game.reopened() == App { map_number: game.map_number, progress: game.progress }
   }
 }
 
 test "half a detour that's undone isn't counted" {
   var game = App.new(), diary = Diary {}
   for action in [Action.detour, :undo(1), :play(9)] { act(edit game, edit diary, action) }
-  expect game.desk().best == 8
+  expect game.current().best == 8
 }

@@ -1,13 +1,13 @@
 // The game's maps, in the order that they're played. src/sheet.stet says how to read a drawing.
 import ./geometry { Line, Place }
-import ./level { Level, Moon }
+import ./paper_map { PaperMap, Moon }
 
 fn down(at: Int) -> Line { Line { axis: :x, at } }
 
 fn across(at: Int) -> Line { Line { axis: :y, at } }
 
-pub const levels: List<Level> = [
-  Level {
+pub const maps: List<PaperMap> = [
+  PaperMap {
     title: "The Moon over the Lake",
     hint: "The moon hangs two layers above the lake. Press 1 to fold the map at crease 1, "
       + "then walk up onto the flap with the arrow keys.",
@@ -25,7 +25,7 @@ pub const levels: List<Level> = [
     max_layers: 2,
     route: "nnee1ees",
   },
-  Level {
+  PaperMap {
     title: "The Bridge on the Back",
     hint: "The only bridge is printed on the back. Fold it over the river, cross, step off "
       + "the flap, and press u to unfold.",
@@ -44,7 +44,7 @@ pub const levels: List<Level> = [
     max_layers: 4,
     route: "see1sseeeeennusssw2ee",
   },
-  Level {
+  PaperMap {
     title: "Where Far Shores Meet",
     hint: "Two coasts lie a whole sea apart. Fold them together, but one at a time: paper "
       + "must never land on her.",
@@ -62,7 +62,7 @@ pub const levels: List<Level> = [
     max_layers: 2,
     route: "1wwwnnnnee2eees",
   },
-  Level {
+  PaperMap {
     title: "Paper Stairs",
     hint: "Folds that cross make four layers. She climbs only two at a time, so she needs a"
       + " step on the way up.",
@@ -82,7 +82,7 @@ pub const levels: List<Level> = [
     max_layers: 4,
     route: "eeee1eeses3s",
   },
-  Level {
+  PaperMap {
     title: "Carried Away",
     hint: "She is only ink, and goes where her paper goes. Stand on a flap, unfold it, and "
       + "see where she ends up.",
@@ -101,7 +101,7 @@ pub const levels: List<Level> = [
     max_layers: 4,
     route: "seee21wwsuwwwwwnnwnwwnw",
   },
-  Level {
+  PaperMap {
     title: "Two Walls, One Punch",
     hint: "Press p to punch through every layer beneath her. A hole takes away whatever was"
       + " printed there, even a wall.",
@@ -122,7 +122,7 @@ pub const levels: List<Level> = [
     punches: 1,
     route: "ww1wwswswssepwnnneneeeunwwwwswwwsssseeeeeeee2s",
   },
-  Level {
+  PaperMap {
     title: "Down the Well",
     hint: "Punch a hole, and press Space to slip through to the back. Tab shows the other "
       + "side, so look before you punch.",
@@ -142,7 +142,7 @@ pub const levels: List<Level> = [
     punches: 1,
     route: "eeseeeepts1ww",
   },
-  Level {
+  PaperMap {
     title: "Snowflake",
     hint: "Four walls stand between her and the garden, and there is one punch. Which flap "
       + "should go on top?",
@@ -163,7 +163,7 @@ pub const levels: List<Level> = [
     punches: 1,
     route: "nee21eeessspnnnwwwsueusseeeeeessswwwwww3ww",
   },
-  Level {
+  PaperMap {
     title: "The Tower",
     hint: "Six is three, doubled. Tuck the narrow edge in first. She may have to ride a "
       + "flap before the tower stands below the moon.",
@@ -183,7 +183,7 @@ pub const levels: List<Level> = [
     max_layers: 6,
     route: "sseee324ssunwnnw4sse",
   },
-  Level {
+  PaperMap {
     title: "The Far Side of the Moon",
     hint: "Build a stair of two, four, six and eight. If it ends up on the wrong side of "
       + "the desk, there is a way to turn it over.",

@@ -2,7 +2,7 @@ import ./geometry { Direction }
 import ./journey { Journey, Move }
 
 test "each map's route reaches the moon, on its last move" {
-  map = levels[each(0..levels.size)]
+  map = maps[each(0..maps.size)]
   var traveler = map.begin()
   for move in map.solution() {
     expect not map.moon.is_reached_by(traveler)
@@ -13,7 +13,7 @@ test "each map's route reaches the moon, on its last move" {
 }
 
 test "she has to be right below the moon, and high enough" {
-  traveler = levels[0].begin()
+  traveler = maps[0].begin()
   here = traveler.place()
   expect Moon { place: here, height: 1 }.is_reached_by(traveler)
   expect not Moon { place: here, height: 2 }.is_reached_by(traveler)
@@ -21,16 +21,16 @@ test "she has to be right below the moon, and high enough" {
 }
 
 test "a stack that is taller than it need be reaches the moon too" {
-  var traveler = levels[3].begin()
-  for move in levels[3].solution() { traveler.make(move) }
+  var traveler = maps[3].begin()
+  for move in maps[3].solution() { traveler.make(move) }
   expect traveler.height() == 4
 
   height = each(1..=5)
-  expect Moon { place: levels[3].moon.place, height }.is_reached_by(traveler) == (height <= 4)
+  expect Moon { place: maps[3].moon.place, height }.is_reached_by(traveler) == (height <= 4)
 }
 
 test "the moon stays where it is when the paper is turned over" {
-  var traveler = levels[6].begin()
+  var traveler = maps[6].begin()
   traveler.punch()
   traveler.go_through()
   expect not Moon { place: Place { x: 1, y: 1 }, height: 1 }.is_reached_by(traveler)
@@ -70,7 +70,7 @@ fn pierced_walls(traveler: Journey) -> Int {
 }
 
 // Tries everything that she can do, and returns each position in which she is at the moon.
-fn every_win(map: Level) -> List<Position> {
+fn every_win(map: PaperMap) -> List<Position> {
   moves = Direction.all.map(direction => Move.walk(direction))
     + List.filled_by(map.creases.size, crease => Move.fold(crease))
     + [Move.unfold, :punch, :go_through]
@@ -97,14 +97,14 @@ fn every_win(map: Level) -> List<Position> {
 }
 
 test "a map comes with a punch only if it needs one" {
-  map = levels[each(0..levels.size)]
-  expect every_win(Level { ..map, punches: 0 }).is_empty() == (map.punches > 0)
+  map = maps[each(0..maps.size)]
+  expect every_win(PaperMap { ..map, punches: 0 }).is_empty() == (map.punches > 0)
 }
 
 test "no way to the moon on map 6 or map 8 gets around its walls" {
   set_time_limit(120s)  // Each map has over ten thousand positions.
   (number, walls) = each((6, 2), (8, 4))
-  map = levels[number - 1]
+  map = maps[number - 1]
   wins = every_win(map)
   expect map.punches == 1 and not wins.is_empty()
   for win in wins {

@@ -6,7 +6,7 @@ import ./fewer_colors
 import ./full_color { rgb }
 import ./geometry { Direction, Line, Place, Surface }
 import ./journey { Journey }
-import ./level { Moon }
+import ./paper_map { Moon }
 import ./picture { Glyph, Picture, Subject }
 
 // The paper with one of its surfaces up. The traveler is in it if she is on that surface.

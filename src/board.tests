@@ -1,9 +1,9 @@
-import ./level { Level }
+import ./paper_map { PaperMap }
 import ./motion
 import ./paper_model { Model }
 import ./scenes { Mark, Marks }
 
-const pond = Level {
+const pond = PaperMap {
   title: "Pond",
   hint: "",
   drawing: ".~T ^..\n,#. =..",
@@ -172,7 +172,7 @@ test "a look at the other side shows the model's piles turned over, without her"
 fn rolled_up(surface: Surface) -> List<Journey> {
   rows = ".,=~T^#".chars.map(symbol => "{symbol}".repeat(22))
   creases = List.filled_by(10, turn => 21 - 2 * turn)
-  var traveler = Level {
+  var traveler = PaperMap {
     ..pond,
     drawing: rows.map(row => "{row} {row}").join("\n"),
     creases: creases.map(at => Line { axis: :x, at }),

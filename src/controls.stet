@@ -29,9 +29,9 @@ pub fn press(edit state: App, key: Key) {
     :char('y') => state.redo()
     :char('r') => state.restart()
     :char('?') => state.start_tour()
-    :char('n') => state.next_level()
-    :char('b') => state.previous_level()
-    :enter if state.is_at_moon() => state.next_level()
+    :char('n') => state.next_map()
+    :char('b') => state.previous_map()
+    :enter if state.is_at_moon() => state.next_map()
     else => {}
   }
 }

@@ -1,4 +1,4 @@
-import ./atlas { levels }
+import ./atlas { maps }
 import ./playing/player { Player, all_keys, arrow_keys_to_moon, each_player, is_quit, screen_after }
 import ./scenes { score }
 
@@ -12,7 +12,7 @@ fn Player.outcome_of(self, event: tui.Event) -> (App, Bool) {
 
 test "the whole game can be played from the keyboard" {
   var player = Player.new()
-  for number, map in levels {
+  for number, map in maps {
     expect player.press("").contains(map.title)
     screen = player.press(arrow_keys_to_moon(number))
     expect screen.contains("She reaches up")
@@ -26,7 +26,7 @@ test "any keys can be typed at any size" (choices: List<u8>, width: u8, height: 
   keys = "wasd1234up zyrnb?\r\t"
   var player = Player.new((width, height))
   _ = player.press(choices.map(choice => "{Char(keys[choice % keys.size])}").join(""))
-  expect player.state.traveler().layout.thickest() <= player.state.level().max_layers
+  expect player.state.traveler().layout.thickest() <= player.state.map().max_layers
 }
 
 test "Enter leaves a map only at its moon" { expect screen_after("w\r") == screen_after("w") }

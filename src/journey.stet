@@ -94,7 +94,7 @@ pub fn Journey.make(edit self, move: Move) {
   claim if succeeds { rules.has_taken_effect(old self, move, self) }
   claim rules.changes_nothing_else(old self, move, self)
 
-  // Levels overflow with 40 folds closed at once, but no map has more than four creases.
+  // A pose's level overflows with 40 folds closed at once, but no map has more than four creases.
   claim never panics except [Layout.folded, geometry.Line.mirror]
 
   match move {

@@ -1,11 +1,11 @@
 import extra/tui { Frame }
-import ./atlas { levels }
-import ./level { Moon }
+import ./atlas { maps }
+import ./paper_map { Moon }
 import ./scenes
 
 // The frames of the last of these moves.
-fn frames_of(level_number: Size, moves: [Move]) -> List<Picture> {
-  var traveler = levels[level_number].begin(), frames = List<Picture>()
+fn frames_of(map_number: Size, moves: [Move]) -> List<Picture> {
+  var traveler = maps[map_number].begin(), frames = List<Picture>()
   for move in moves {
     before = copy traveler
     traveler.make(move)
@@ -68,7 +68,7 @@ test "a motion starts from the paper as it was, and ends with it as it is" {
 }
 
 test "a flap that's unfolded from underneath never shows through the paper above it" {
-  var before = levels[6].begin()
+  var before = maps[6].begin()
   for move in [Move.fold(0), :punch, :go_through] { before.make(move) }
   var after = copy before
   after.unfold()

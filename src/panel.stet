@@ -8,7 +8,7 @@ import ./full_color { Rgb }
 import ./geometry { Place, Surface }
 import ./journey { Journey }
 import ./layout { Side }
-import ./level { Moon }
+import ./paper_map { Moon }
 
 pub const columns = 26
 

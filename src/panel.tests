@@ -1,20 +1,20 @@
 import colors { ColorSupport }
-import ./atlas { levels }
+import ./atlas { maps }
 import ./journey { Move }
-import ./level { Level }
+import ./paper_map { PaperMap }
 import ./paper_model { Model, Square, Twins }
 import ./scenes { Marks }
 
 const stairs = 3
 
 fn after(moves: [Move]) -> Journey {
-  var traveler = levels[stairs].begin()
+  var traveler = maps[stairs].begin()
   for move in moves { traveler.make(move) }
   traveler
 }
 
 fn outlooks(moves: [Move]) -> List<Text> {
-  status_lines(after(moves), levels[stairs].moon)[2..].map(line => line.0)
+  status_lines(after(moves), maps[stairs].moon)[2..].map(line => line.0)
 }
 
 test "each fold makes the next ones harder" {
@@ -27,7 +27,7 @@ test "the side view has a dot for each layer, and two for the traveler" {
   traveler = after([:fold(0), :fold(1)])
   heights = List.filled_by(7, x => {
     [0, 1, 2, 3, 4].count(
-      altitude => sky_dot(traveler, levels[stairs].moon, 2 * x, altitude) is not none
+      altitude => sky_dot(traveler, maps[stairs].moon, 2 * x, altitude) is not none
     )
   })
 
@@ -36,9 +36,9 @@ test "the side view has a dot for each layer, and two for the traveler" {
 
 test "the flat sheet says which side she is on" {
   var frame = Frame.new((columns, 18))
-  draw(edit frame, after([]), levels[stairs].moon, :true_color)
+  draw(edit frame, after([]), maps[stairs].moon, :true_color)
   expect frame.text().contains("front (here)") and not frame.text().contains("back (here)")
-  draw(edit frame, after(levels[stairs].solution()), levels[stairs].moon, :true_color)
+  draw(edit frame, after(maps[stairs].solution()), maps[stairs].moon, :true_color)
   expect frame.text().contains("back (here)") and frame.text().contains("Height 4 of 4")
 }
 
@@ -115,7 +115,7 @@ fn outlook_in(model: Model, crease: Size) -> Text {
 }
 
 test "on each map, the panel has room to say just what the model would do" {
-  for scene in scenes.of_game(each(0..levels.size)) {
+  for scene in scenes.of_game(each(0..maps.size)) {
     (model, map) = (scene.model, scene.model.map)
     text = drawn(scene.real, map.moon).text()
     height = model.desk.pile(model.traveler).size
@@ -139,8 +139,8 @@ fn meaning(model: Model, home: (Int, Int), is_front_up: Bool) -> Text {
 // A sheet with every ground on both sides, where she stands beside a hole on one and then the
 // other.
 fn on_every_ground() -> List<Twins> {
-  var twins = Twins.new(Level {
-    ..levels[0],
+  var twins = Twins.new(PaperMap {
+    ..maps[0],
     drawing: "..,=~T^# ..,=~T^#\n........ ........",
     start: Place { x: 0, y: 1 },
     moon: Moon { place: Place { x: 0, y: 0 }, height: 2 },
@@ -155,8 +155,8 @@ fn on_every_ground() -> List<Twins> {
 
 test "in any palette, dots of one color on a little sheet stand for one thing" {
   palette = each(ColorSupport.ansi16, :ansi256, :true_color)
-  game = each(0..=levels.size)
-  for scene in if game < levels.size { scenes.of_game(game) } else { on_every_ground() } {
+  game = each(0..=maps.size)
+  for scene in if game < maps.size { scenes.of_game(game) } else { on_every_ground() } {
     model = scene.model
     marks = Marks.on_terminal(drawn(scene.real, model.map.moon, palette), palette)
     for (left, is_front_up) in [(1, true), (14, false)] {

@@ -1,10 +1,10 @@
 // Compares a Journey with a plain model of paper: piles of squares on a desk, which are really
 // picked up and turned over. The model shares only types with the game.
 import random
-import ./atlas { levels }
+import ./atlas { maps }
 import ./geometry { Axis, Direction, Line, Place }
 import ./journey { Journey, Move, Refusal }
-import ./level { Level }
+import ./paper_map { PaperMap }
 import ./sheet { Terrain }
 
 pub data Square { home: (Int, Int), is_front_up: Bool = true, has_hole: Bool = false }
@@ -13,7 +13,7 @@ pub data Square { home: (Int, Int), is_front_up: Bool = true, has_hole: Bool = f
 pub data Desk { piles: Map<(Int, Int), List<Square>> }
 
 pub data Model {
-  map: Level,
+  map: PaperMap,
   width: Size,
   height: Size,
   desk: Desk,
@@ -22,7 +22,7 @@ pub data Model {
   punches: Int,
 }
 
-pub fn Model.new(map: Level) -> Model {
+pub fn Model.new(map: PaperMap) -> Model {
   rows = map.drawing.lines()
   (width, height) = (rows[0].size / 2, rows.size)
   var piles = Map<(Int, Int), List<Square>>()
@@ -193,7 +193,7 @@ fn desk_of(real: Journey) -> Desk {
 // One map, played in the game and in the model at once.
 pub data Twins { real: Journey, model: Model }
 
-pub fn Twins.new(map: Level) -> Twins { Twins { real: map.begin(), model: Model.new(map) } }
+pub fn Twins.new(map: PaperMap) -> Twins { Twins { real: map.begin(), model: Model.new(map) } }
 
 // Makes a move in both, and checks that they still agree.
 pub fn Twins.make(edit self, move: Move) {
@@ -225,9 +225,9 @@ pub fn random_move(edit rng: random.Rng) -> Move {
 }
 
 // Both sides are meadow, except for one mountain on the front, so she can roam and fold freely.
-pub fn open_country(max_layers: Size) -> Level {
-  Level {
-    ..levels[0],
+pub fn open_country(max_layers: Size) -> PaperMap {
+  PaperMap {
+    ..maps[0],
     drawing: """
       ......... .........
       ......... .........
@@ -249,7 +249,7 @@ test "long random journeys agree with piles of real paper" {
 }
 
 test "each map agrees with piles of real paper, along its route and beyond" {
-  map = levels[each(0..levels.size)]
+  map = maps[each(0..maps.size)]
   var rng = random.new(each(0..4)), twins = Twins.new(map)
   for move in map.solution() { twins.make(move) }
   for _ in 0..200 { twins.make(random_move(edit rng)) }

@@ -2,7 +2,7 @@
 part progress_record, progress_rules
 
 import ./journey { Journey, Move }
-import ./level { Level, Moon, is_start_of }
+import ./paper_map { PaperMap, Moon, is_start_of }
 
 pub type Mover = player | tour
 
@@ -23,7 +23,7 @@ pub data Change { before: Attempt, cause: Cause }
 pub data Undone { cause: Cause, after: Attempt }
 
 pub type Progress {
-  pub readonly map: Frozen<Level>,
+  pub readonly map: Frozen<PaperMap>,
   // Every restart shares this one's paper.
   pub readonly start: Journey,
   pub readonly attempt: Attempt,
@@ -47,7 +47,7 @@ pub type Progress {
   // What was undone follows on from the attempt, by the same rules.
   claim can_follow(@later, @attempt, @map.moon, @start)
 
-pub fn Progress.new(take map: Level) -> Progress {
+pub fn Progress.new(take map: PaperMap) -> Progress {
   start = map.begin()
   Progress { map: Frozen.of(map), start, attempt: Attempt { traveler: start } }
 }

@@ -13,7 +13,7 @@ pub fn Progress.record(self) -> Record {
   }
 }
 
-spec fn is_record_of(kept: Progress, map: Level, record: Record) -> Bool {
+spec fn is_record_of(kept: Progress, map: PaperMap, record: Record) -> Bool {
   kept.map.value == map
     and record.best == kept.best
     and has_causes(kept.earlier, record.causes)
@@ -29,7 +29,7 @@ spec fn has_undone(later: [Undone], causes: [Cause]) -> Bool {
 }
 
 // Makes the kept moves again. If they can't all be made, only the best is kept.
-pub fn Progress.restore(map: Level, record: Record) -> Progress {
+pub fn Progress.restore(map: PaperMap, record: Record) -> Progress {
   claim result.map.value == map
 
   // On a map that hasn't been redrawn, everything comes back as it was.

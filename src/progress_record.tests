@@ -1,25 +1,25 @@
-import ./atlas { levels }
+import ./atlas { maps }
 import ./geometry { Place }
-import ./level { Moon }
+import ./paper_map { Moon }
 
 // She makes this many moves of the first map's route, restarts, and takes a step.
 fn played(moves: Size) -> Progress {
-  var progress = Progress.new(levels[0])
-  for move in levels[0].solution()[..moves] { progress.make(move, :player) }
+  var progress = Progress.new(maps[0])
+  for move in maps[0].solution()[..moves] { progress.make(move, :player) }
   progress.restart()
   progress.make(:walk(:west), :player)
   progress
 }
 
 // The first map, with its moon two steps along the route.
-fn with_nearer_moon() -> Level {
-  Level { ..levels[0], moon: Moon { place: Place { x: 1, y: 1 }, height: 1 } }
+fn with_nearer_moon() -> PaperMap {
+  PaperMap { ..maps[0], moon: Moon { place: Place { x: 1, y: 1 }, height: 1 } }
 }
 
 test "a map that no longer takes all its kept moves starts afresh, and keeps its best" {
   redrawn = each(
-    Level { ..levels[0], drawing: levels[0].drawing.replace("T...~~", "T.#.~~") },
-    Level { ..levels[0], creases: [] },
+    PaperMap { ..maps[0], drawing: maps[0].drawing.replace("T...~~", "T.#.~~") },
+    PaperMap { ..maps[0], creases: [] },
     with_nearer_moon(),  // She can't walk on from the moon.
   )
 
@@ -30,7 +30,7 @@ test "a map that no longer takes all its kept moves starts afresh, and keeps its
 }
 
 test "moves that can still be made are made on the new drawing" {
-  redrawn = Level { ..levels[0], drawing: levels[0].drawing.replace("TT.....TTT", "TT..#..TTT") }
+  redrawn = PaperMap { ..maps[0], drawing: maps[0].drawing.replace("TT.....TTT", "TT..#..TTT") }
   before = played(8)
   var after = Progress.restore(redrawn, before.record())
   expect after.record() == before.record()
@@ -53,12 +53,12 @@ fn Progress.after_undoing(self, count: Size) -> Progress {
 test "what was undone is kept with the map" {
   before = played(8).after_undoing(each(0..=10))
   expect before.earlier.size + before.later.size == 10
-  expect Progress.restore(levels[0], before.record()) == before
+  expect Progress.restore(maps[0], before.record()) == before
 }
 
 test "a map that refuses only an undone move keeps its attempt, and has nothing to redo" {
   // On either, the first of the undone moves can still be made.
-  redrawn = each(Level { ..levels[0], creases: [] }, with_nearer_moon())
+  redrawn = each(PaperMap { ..maps[0], creases: [] }, with_nearer_moon())
   record = played(7).after_undoing(8).record()
   after = Progress.restore(redrawn, record)
   expect after.attempt.moves == 1 and after.record() == Record { ..record, undone: [] }
@@ -66,7 +66,7 @@ test "a map that refuses only an undone move keeps its attempt, and has nothing 
 
 test "a map that starts afresh has nothing to redo, even if that could be made" {
   record = played(8).after_undoing(each(1, 2)).record()
-  after = Progress.restore(Level { ..levels[0], creases: [] }, record)
+  after = Progress.restore(PaperMap { ..maps[0], creases: [] }, record)
   expect after.record() == Record { causes: [], best: 8, undone: [] }
 }
 

@@ -1,11 +1,14 @@
 // What a save holds, and its bytes: a mark, the body's size and checksum, and then the body.
 import bytes { Bytes }
 import crc
-import ./atlas { levels }
+import ./atlas
 import ./progress { Record }
 
+// The bytes depend on the name of every field and case in a save, down to a Direction. So these two
+// keep their old names: `level_number` is the App's `map_number`, and `maps` records its
+// `progress`.
 pub data Saved { level_number: Size, maps: List<Record> }
-  where maps.size == levels.size and level_number < maps.size
+  where maps.size == atlas.maps.size and level_number < maps.size
 
 Saved is Bytes { is_saved = true }
 

@@ -3,8 +3,8 @@ import ./app { App }
 
 fn after_first_moon() -> Saved {
   var game = App.new()
-  for move in levels[0].solution() { game.play(move) }
-  game.next_level()
+  for move in atlas.maps[0].solution() { game.play(move) }
+  game.next_map()
   game.saved()
 }
 
@@ -40,7 +40,7 @@ const before_redo = "466f6c6457616c6b00000000000000b19bf1265d82858719a101aa02381
 
 test "a save from before redo still opens, with nothing to redo" {
   game = App.restore(decode(codec.from_hex(before_redo) else panic("that isn't hex")))
-  expect game.level_number == 1 and game.desk().attempt.moves == 3
-  expect game.maps[0].earlier.size == 10 and game.maps[0].best == 8
-  expect game.maps.all(kept => kept.later.is_empty())
+  expect game.map_number == 1 and game.current().attempt.moves == 3
+  expect game.progress[0].earlier.size == 10 and game.progress[0].best == 8
+  expect game.progress.all(kept => kept.later.is_empty())
 }

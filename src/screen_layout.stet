@@ -3,7 +3,7 @@ import colors { ColorSupport }
 import extra/tui { Frame, Style }
 import ./app { App }
 import ./art { blank, writing }
-import ./atlas { levels }
+import ./atlas { maps }
 import ./board
 import ./panel
 import ./wording
@@ -58,7 +58,7 @@ fn draw_too_small(edit screen: Frame, has_save_failed: Bool) {
 
 fn draw_board(edit frame: Frame, state: App, palette: ColorSupport) {
   var area = blank((board_columns, board_rows))
-  moon = state.level().moon
+  moon = state.map().moon
   match state.frames.first() {
     some(paper) => board.draw_moving(edit area, paper, moon, palette)
     none => board.draw(edit area, state.traveler(), state.surface_shown(), moon, palette)
@@ -69,17 +69,17 @@ fn draw_board(edit frame: Frame, state: App, palette: ColorSupport) {
 
 fn draw_panel(edit frame: Frame, state: App, palette: ColorSupport) {
   var area = blank((panel.columns, board_rows))
-  panel.draw(edit area, state.traveler(), state.level().moon, palette)
+  panel.draw(edit area, state.traveler(), state.map().moon, palette)
   frame.put_frame(panel_left, board_top, area)
 }
 
 fn draw_title(edit frame: Frame, state: App) {
   frame.put(margin, title_row, "{wording.game_name}  ", writing(art.faint))
   frame.append(wording.map_title(state), writing(art.chalk, is_bold: true))
-  for number in 0..levels.size {
-    is_earned = state.maps[number].is_earned()
+  for number in 0..maps.size {
+    is_earned = state.progress[number].is_earned()
     ink = if is_earned { art.moonlight } else { art.faint }
-    style = Style { ..writing(ink), underline: number == state.level_number }
+    style = Style { ..writing(ink), underline: number == state.map_number }
     frame.put(
       moons_left + moon_spacing * number,
       title_row,
@@ -90,8 +90,8 @@ fn draw_title(edit frame: Frame, state: App) {
 }
 
 fn draw_score(edit frame: Frame, state: App) {
-  frame.put(margin, score_row, wording.moves(state.desk().attempt.moves), writing(art.chalk))
-  if state.desk().best is some(best) {
+  frame.put(margin, score_row, wording.moves(state.current().attempt.moves), writing(art.chalk))
+  if state.current().best is some(best) {
     frame.append("  {wording.best(best)}", writing(art.moonlight))
   }
 }
@@ -118,7 +118,7 @@ fn draw_hint(edit frame: Frame, state: App) {
     return
   }
 
-  hint = tui.Run { text: state.level().hint, style: writing(art.chalk) }
+  hint = tui.Run { text: state.map().hint, style: writing(art.chalk) }
   for row, line in tui.wrap([hint], columns - 2 * margin) {
     frame.put_row(margin, hint_top + row, line)
   }

@@ -20,8 +20,8 @@ test "the game is in the middle of a larger window" {
 }
 
 test "all of each map fits on the screen, flat or folded, and Tab shows its other surface" {
-  number = each(0..levels.size)
-  route = levels[number].solution()
+  number = each(0..maps.size)
+  route = maps[number].solution()
   is_peeking = each(false, true)
   var state = on_map(number)
   for move in route[..each(0, route.size - 1)] { state.play(move) }
@@ -30,7 +30,7 @@ test "all of each map fits on the screen, flat or folded, and Tab shows its othe
   marks = Marks.of(screen_of(state))
   hers = state.traveler().surface
   paper = board.paper_picture(state.traveler(), if is_peeking { hers.other() } else { hers })
-  moon = levels[number].moon.place
+  moon = maps[number].moon.place
   (left, top) = (26 - paper.columns / 2, 10 - paper.rows / 2)
   for row in 0..paper.rows {
     for column in 0..paper.columns {
@@ -43,9 +43,9 @@ test "all of each map fits on the screen, flat or folded, and Tab shows its othe
 }
 
 test "the screen has the whole panel, for her journey as it is now" {
-  for state in along_route(each(0..levels.size)) {
+  for state in along_route(each(0..maps.size)) {
     var strip = blank((panel.columns, 18))
-    panel.draw(edit strip, state.traveler(), state.level().moon, :true_color)
+    panel.draw(edit strip, state.traveler(), state.map().moon, :true_color)
     (expected, marks) = (Marks.of(strip), Marks.of(screen_of(state)))
     for row in 0..strip.rows {
       for column in 0..strip.columns {
@@ -57,14 +57,14 @@ test "the screen has the whole panel, for her journey as it is now" {
 
 test "the title and the row of moons follow the maps, in whatever order they're won" {
   var player = Player.new()
-  for number in reverse 0..levels.size {
+  for number in reverse 0..maps.size {
     _ = player.press("b{arrow_keys_to_moon(number)}")
     screen = player.render()
-    expect screen.text().contains(" {number + 1}. {levels[number].title}")
+    expect screen.text().contains(" {number + 1}. {maps[number].title}")
     expect screen.text().contains("all 10 moons") == (number == 0)
 
     marks = Marks.of(screen)
-    for other in 0..levels.size {
+    for other in 0..maps.size {
       mark = marks.at(57 + 2 * other, 0)
       expect mark.char == if other >= number { '●' } else { '○' }
       expect mark.style.underline == (other == number)
@@ -72,11 +72,11 @@ test "the title and the row of moons follow the maps, in whatever order they're 
   }
 }
 
-test "the score's row of the desk is free on every map" {
-  for state in along_route(each(0..levels.size)) {
-    var desk = Frame.new((52, 18))
-    board.draw(edit desk, state.traveler(), state.surface_shown(), state.level().moon, :true_color)
-    expect desk.runs()[score_row - 1].is_empty()
+test "the score's row of the board is free on every map" {
+  for state in along_route(each(0..maps.size)) {
+    var area = Frame.new((52, 18))
+    board.draw(edit area, state.traveler(), state.surface_shown(), state.map().moon, :true_color)
+    expect area.runs()[score_row - 1].is_empty()
   }
 }
 
@@ -99,8 +99,8 @@ test "a failed save is shown, even in a window that's too small" {
 }
 
 test "the moon's mark stays where it is while the paper turns" {
-  var state = on_map(each(0..levels.size))
-  (sheet, moon) = (state.traveler().sheet, state.level().moon.place)
+  var state = on_map(each(0..maps.size))
+  (sheet, moon) = (state.traveler().sheet, state.map().moon.place)
   (column, row) = (27 - 2 * sheet.width + 4 * moon.x, 10 - sheet.height + 2 * moon.y)
   state.peek()
   for _ in 0..=state.frames.size {
@@ -117,8 +117,8 @@ test "she keeps her head when she folds from below the moon" {
 test "no bracket hangs by her head at the moon, and Tab shows the whole mark" {
   var player = Player.new()
   won = player.press("wwdd1dds")
-  desk = won.lines()[1..19].flat_map(line => copy line.char_list().first_items(52))
-  expect not desk.has('(') and not desk.has(')')
+  area = won.lines()[1..19].flat_map(line => copy line.char_list().first_items(52))
+  expect not area.has('(') and not area.has(')')
 
   _ = player.press("\t")
   expect player.wait(1s).contains("(☾2)")

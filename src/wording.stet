@@ -1,6 +1,6 @@
 // What the screen says around the board. src/panel.stet has the panel's own words.
 import ./app { App, KeyRefusal }
-import ./atlas { levels }
+import ./atlas { maps }
 import ./journey { Refusal }
 
 pub const game_name = "Fold and Walk"
@@ -12,7 +12,7 @@ pub const enlarge_window = "Enlarge the window, or press q."
 
 pub fn room_needed(columns: Int, rows: Int) -> Text { "The map needs {columns} by {rows}." }
 
-pub fn map_title(state: App) -> Text { "{state.level_number + 1}. {state.level().title}" }
+pub fn map_title(state: App) -> Text { "{state.map_number + 1}. {state.map().title}" }
 
 pub fn moves(count: Size) -> Text { "Moves {count}" }
 
@@ -20,9 +20,9 @@ pub fn best(count: Size) -> Text { "Best {count}" }
 
 // What's left to do, once she is at the moon.
 pub fn what_next(state: App) -> Text {
-  if state.maps.all(kept => kept.is_earned()) {
-    "That makes all {levels.size} moons. She folds the map away and sleeps."
-  } else if state.desk().is_earned() {
+  if state.progress.all(kept => kept.is_earned()) {
+    "That makes all {maps.size} moons. She folds the map away and sleeps."
+  } else if state.current().is_earned() {
     "Press Enter for the next map."
   } else {
     "That way was shown. Press r to earn this moon, or Enter for the next map."

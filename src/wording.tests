@@ -2,9 +2,9 @@ import ./controls { press }
 import ./playing/player { along_route, screen_after }
 
 test "each map's hint is shown in full" {
-  number = each(0..levels.size)
+  number = each(0..maps.size)
   words = screen_after("n".repeat(number)).words().list().join(" ")
-  expect words.contains("{levels[number].hint} arrows")
+  expect words.contains("{maps[number].hint} arrows")
 }
 
 test "a refusal is explained until the next move" {
@@ -41,7 +41,7 @@ test "she isn't told to stand farther from a crease when she is as far as the pa
 
 // A refusal's first sentence says what's in the way, and any other is advice.
 test "the only advice in a refusal is a key, and that key works" {
-  for state in along_route(each(0..levels.size)) {
+  for state in along_route(each(0..maps.size)) {
     for key in "wasd1234up ".chars {
       var trial = copy state
       press(edit trial, :char(key))

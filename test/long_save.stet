@@ -4,14 +4,14 @@
 // times are checked only with IS_TIMED=true, for which PROGRAM should be what `stet build` made.
 import io
 import settings
-import ../src/atlas { levels }
-import ../src/level { Level }
+import ../src/atlas { maps }
+import ../src/paper_map { PaperMap }
 import ../src/progress { Cause, Record }
 import ../src/save_format { Saved }
 import ./game { Game }
 
 // A fold is the slowest move to make again, and takes the most memory.
-fn folding_and_unfolding(map: Level) -> Record {
+fn folding_and_unfolding(map: PaperMap) -> Record {
   for crease in 0..map.creases.size {
     var traveler = map.begin()
     traveler.fold(crease) catch _ { continue }
@@ -37,7 +37,7 @@ fn all_undone(record: Record) -> Record {
 fn main() {
   program = settings.text("PROGRAM") else panic("PROGRAM isn't set")
   io.make_folders("long")
-  saved = Saved { level_number: 9, maps: levels.map(folding_and_unfolding) }
+  saved = Saved { level_number: 9, maps: maps.map(folding_and_unfolding) }
   io.save("long/save", save_format.encode(saved))
 
   started = Clock.monotonic()

@@ -10,7 +10,7 @@ test "leaving a map keeps the attempt, all that can be undone, and its moon" {
   expect screen_after(keys + trip + undos) == screen_after(keys + undos)
 }
 
-test "undo and restart touch only the map on the desk" {
+test "undo and restart touch only the map being played" {
   expect screen_after("1wnz") == screen_after("n")
   expect screen_after("1wn{each("z", "r", "szz")}b") == screen_after("1w")
 }

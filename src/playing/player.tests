@@ -3,7 +3,7 @@ import colors { ColorSupport }
 import extra/term_ui as ui
 import extra/tui { Frame, Key, Mods }
 import ../app { App }
-import ../atlas { levels }
+import ../atlas { maps }
 import ../controls
 import ../motion
 import ../view
@@ -85,7 +85,7 @@ pub fn is_quit(key: Key, mods: Mods) -> Bool {
 
 // What to type to win a map, walking by the arrows.
 pub fn arrow_keys_to_moon(number: Size) -> Text {
-  keys = levels[number].solution().map(move => match move {
+  keys = maps[number].solution().map(move => match move {
     :walk(:north) => "\x1b[A"
     :walk(:south) => "\x1b[B"
     :walk(:east) => "\x1b[C"
@@ -102,7 +102,7 @@ pub fn arrow_keys_to_moon(number: Size) -> Text {
 // A new game, turned to this map.
 pub fn on_map(number: Size) -> App {
   var state = App.new()
-  for _ in 0..number { state.next_level() }
+  for _ in 0..number { state.next_map() }
   state
 }
 
@@ -124,7 +124,7 @@ pub fn after_keys(take state: App, keys: Str) -> App {
 // Each state of a sitting along a map's route, from the start to the moon, with the paper at rest.
 pub fn along_route(number: Size) -> List<App> {
   var state = on_map(number), states: List<App> = [state]
-  for move in levels[number].solution() {
+  for move in maps[number].solution() {
     state.play(move)
     state = at_rest(state)
     states.push(state)

@@ -1,4 +1,4 @@
-import ../atlas { levels }
+import ../atlas { maps }
 import ../scenes { score }
 import ./player { Player, on_map, screen_after }
 
@@ -73,9 +73,9 @@ test "a redone punch makes its hole again" {
 }
 
 test "each move of each map's route is redone with the motion that it first had" {
-  number = each(0..levels.size)
+  number = each(0..maps.size)
   var state = on_map(number)
-  for move in levels[number].solution() {
+  for move in maps[number].solution() {
     state.play(move)
     first = copy state
     state.undo()

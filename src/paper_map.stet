@@ -17,7 +17,7 @@ pub fn Moon.is_reached_by(self, traveler: Journey) -> Bool {
   traveler.on_desk(traveler.place()) == @place and traveler.height() >= @height
 }
 
-pub data Level {
+pub data PaperMap {
   title: Text,
   hint: Text,
   drawing: Text,
@@ -31,7 +31,7 @@ pub data Level {
 }
 
 // She is where the map starts her, on the front of flat, whole paper, with all of its punches.
-pub spec fn is_start_of(traveler: Journey, map: Level) -> Bool {
+pub spec fn is_start_of(traveler: Journey, map: PaperMap) -> Bool {
   traveler.layout.origin is none
     and traveler.layout.poses[traveler.cell].place == map.start
     and traveler.surface == :top
@@ -39,14 +39,14 @@ pub spec fn is_start_of(traveler: Journey, map: Level) -> Bool {
     and traveler.punches_left == map.punches
 }
 
-pub fn Level.begin(self) -> Journey {
+pub fn PaperMap.begin(self) -> Journey {
   claim is_start_of(result, self)
 
   paper = Sheet.from_drawing(@drawing, @creases) catch e { panic("{@title} is misdrawn: {e}") }
   Journey.new(paper, @start, @max_layers, @punches)
 }
 
-pub fn Level.solution(self) -> List<Move> {
+pub fn PaperMap.solution(self) -> List<Move> {
   @route.bytes.map(letter => match letter {
     'n' => Move.walk(:north)
     's' => :walk(:south)
