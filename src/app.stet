@@ -24,7 +24,7 @@ pub type App {
   // The player is looking at the surface that she isn't on.
   pub readonly is_peeking: Bool = false,
   // The rest of the way to the moon, while it's being shown.
-  pub readonly tour: List<Move> = [],
+  pub readonly way_left: List<Move> = [],
 }
   claim @map_number < maps.size and @progress.size == maps.size
   claim every number, kept in @progress { kept.map.value == maps[number] }
@@ -43,7 +43,7 @@ pub type App {
     }
   }
   // Looking, the passing of a motion and turning to another map change nothing on any map.
-  claim every method except [play, make, start_tour, continue_tour, undo, redo, restart] {
+  claim every method except [play, make, show_way, continue_way, undo, redo, restart] {
     @progress == old @progress
   }
   claim every method except [next_map, previous_map, open] { @map_number == old @map_number }
@@ -157,24 +157,24 @@ fn App.make(edit self, move: Move, mover: Mover) {
   @frames = motion.of_move(before, move, @traveler())
 }
 
-pub fn App.start_tour(edit self) {
+pub fn App.show_way(edit self) {
   claim is_newly_recorded((old self).current(), :restart, @current())
 
   @restart()
-  @tour = @map().solution()
+  @way_left = @map().way()
 }
 
-pub fn App.continue_tour(edit self) {
-  // The tour never moves her without leaving its mark on the attempt.
+pub fn App.continue_way(edit self) {
+  // The way never moves her without leaving its mark on the attempt.
   claim @progress == old @progress
-    or ((old @tour).first() is some(move)
+    or ((old @way_left).first() is some(move)
       and is_newly_recorded((old self).current(), :move(move, :tour), @current())
       and not @current().attempt.is_own)
 
-  if not @tour.is_empty() { @make(@tour.remove(0), :tour) }
+  if not @way_left.is_empty() { @make(@way_left.remove(0), :tour) }
 }
 
-pub fn App.stop_tour(edit self) { @tour.clear() }
+pub fn App.stop_way(edit self) { @way_left.clear() }
 
 // Clears away what the last key left on the screen, so that no key has to wait for it.
 fn App.settle(edit self) {

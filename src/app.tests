@@ -1,7 +1,7 @@
 import random
 import ./paper_model { random_move }
 
-// What a player does on the first map. She keeps to its route, so that many attempts reach the
+// What a player does on the first map. She keeps to its way, so that many attempts reach the
 // moon.
 type Action =
   | play(Count)
@@ -19,7 +19,7 @@ type Count = Int where 0 <= it <= 9
 
 type Actions = List<Action> where it.size <= 12
 
-// A move along the route, or the player's step back along it.
+// A move along the way, or the player's step back along it.
 type Entry = own | shown | back
 
 // A plain account of the attempts: each move of this one, what undo and redo would bring back, and
@@ -32,7 +32,7 @@ data Diary {
 }
 
 fn Diary.way_left(self) -> List<Move> {
-  copy maps[0].solution()[@attempt.size - 2 * @attempt.count(entry => entry is :back)..]
+  copy maps[0].way()[@attempt.size - 2 * @attempt.count(entry => entry is :back)..]
 }
 
 fn Diary.go_on_to(edit self, take attempt: List<Entry>) {
@@ -47,27 +47,27 @@ fn App.reopened(self) -> App {
 
 // Does the same in the game and in the diary, and checks that they still agree.
 fn act(edit game: App, edit diary: Diary, action: Action) {
-  route = maps[0].solution()
+  way = maps[0].way()
   match action {
     :play(count) => for move in diary.way_left().first_items(count) {
       game.play(move)
       diary.go_on_to(diary.attempt + [Entry.own])
     }
-    :detour => if diary.way_left() == route {
-      for (move, entry) in [(route[0], Entry.own), (Move.walk(:south), Entry.back)] {
+    :detour => if diary.way_left() == way {
+      for (move, entry) in [(way[0], Entry.own), (Move.walk(:south), Entry.back)] {
         game.play(move)
         diary.go_on_to(diary.attempt + [entry])
       }
     }
     :watch(count) => {
-      game.start_tour()
+      game.show_way()
       diary.go_on_to([])
-      for _ in route.first_items(count) {
-        game.continue_tour()
+      for _ in way.first_items(count) {
+        game.continue_way()
         diary.go_on_to(diary.attempt + [Entry.shown])
       }
 
-      game.stop_tour()
+      game.stop_way()
     }
     :undo(count) => for _ in 0..count {
       game.undo()
@@ -121,10 +121,10 @@ test "a long sitting on all the maps comes back from its save, with the paper at
     for _ in 0..40 {
       match rng.below(22) {
         0 => game.next_map()
-        1 => game.start_tour()
+        1 => game.show_way()
         2 => game.undo()
         3 => game.peek()
-        4..=7 => game.continue_tour()
+        4..=7 => game.continue_way()
         8 => for _ in 0..3 { game.undo() }
         9 => game.redo()
         else => game.play(random_move(edit rng))

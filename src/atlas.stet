@@ -23,7 +23,7 @@ pub const maps: List<PaperMap> = [
     start: Place { x: 1, y: 3 },
     moon: Moon { place: Place { x: 5, y: 2 }, height: 2 },
     max_layers: 2,
-    route: "nnee1ees",
+    way_keys: "wwdd1dds",
   },
   PaperMap {
     title: "The Bridge on the Back",
@@ -42,7 +42,7 @@ pub const maps: List<PaperMap> = [
     start: Place { x: 1, y: 1 },
     moon: Moon { place: Place { x: 9, y: 5 }, height: 2 },
     max_layers: 4,
-    route: "see1sseeeeennusssw2ee",
+    way_keys: "sdd1ssdddddwwusssa2dd",
   },
   PaperMap {
     title: "Where Far Shores Meet",
@@ -60,7 +60,7 @@ pub const maps: List<PaperMap> = [
     start: Place { x: 6, y: 4 },
     moon: Moon { place: Place { x: 8, y: 1 }, height: 2 },
     max_layers: 2,
-    route: "1wwwnnnnee2eees",
+    way_keys: "1aaawwwwdd2ddds",
   },
   PaperMap {
     title: "Paper Stairs",
@@ -80,7 +80,7 @@ pub const maps: List<PaperMap> = [
     start: Place { x: 1, y: 1 },
     moon: Moon { place: Place { x: 8, y: 4 }, height: 4 },
     max_layers: 4,
-    route: "eeee1eeses3s",
+    way_keys: "dddd1ddsds3s",
   },
   PaperMap {
     title: "Carried Away",
@@ -99,7 +99,7 @@ pub const maps: List<PaperMap> = [
     start: Place { x: 1, y: 3 },
     moon: Moon { place: Place { x: 1, y: 1 }, height: 2 },
     max_layers: 4,
-    route: "seee21wwsuwwwwwnnwnwwnw",
+    way_keys: "sddd21aasuaaaaawwawaawa",
   },
   PaperMap {
     title: "Two Walls, One Punch",
@@ -120,7 +120,7 @@ pub const maps: List<PaperMap> = [
     moon: Moon { place: Place { x: 9, y: 6 }, height: 2 },
     max_layers: 4,
     punches: 1,
-    route: "ww1wwswswssepwnnneneeeunwwwwswwwsssseeeeeeee2s",
+    way_keys: "aa1aasasassdpawwwdwddduwaaaasaaassssdddddddd2s",
   },
   PaperMap {
     title: "Down the Well",
@@ -140,7 +140,7 @@ pub const maps: List<PaperMap> = [
     moon: Moon { place: Place { x: 2, y: 3 }, height: 2 },
     max_layers: 4,
     punches: 1,
-    route: "eeseeeepts1ww",
+    way_keys: "ddsddddp s1aa",
   },
   PaperMap {
     title: "Snowflake",
@@ -161,7 +161,7 @@ pub const maps: List<PaperMap> = [
     moon: Moon { place: Place { x: 2, y: 6 }, height: 2 },
     max_layers: 4,
     punches: 1,
-    route: "nee21eeessspnnnwwwsueusseeeeeessswwwwww3ww",
+    way_keys: "wdd21dddssspwwwaaasudussddddddsssaaaaaa3aa",
   },
   PaperMap {
     title: "The Tower",
@@ -181,7 +181,7 @@ pub const maps: List<PaperMap> = [
     start: Place { x: 1, y: 1 },
     moon: Moon { place: Place { x: 6, y: 5 }, height: 6 },
     max_layers: 6,
-    route: "sseee324ssunwnnw4sse",
+    way_keys: "ssddd324ssuwawwa4ssd",
   },
   PaperMap {
     title: "The Far Side of the Moon",
@@ -202,6 +202,6 @@ pub const maps: List<PaperMap> = [
     moon: Moon { place: Place { x: 7, y: 4 }, height: 8 },
     max_layers: 8,
     punches: 1,
-    route: "sse1w4s32eeept",
+    way_keys: "ssd1a4s32dddp ",
   },
 ]

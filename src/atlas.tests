@@ -1,10 +1,10 @@
 import ./geometry { Direction }
 import ./journey { Journey, Move }
 
-test "each map's route reaches the moon, on its last move" {
+test "each map's way reaches the moon, on its last move" {
   map = maps[each(0..maps.size)]
   var traveler = map.begin()
-  for move in map.solution() {
+  for move in map.way() {
     expect not map.moon.is_reached_by(traveler)
     traveler.make(move)
   }
@@ -22,7 +22,7 @@ test "she has to be right below the moon, and high enough" {
 
 test "a stack that is taller than it need be reaches the moon too" {
   var traveler = maps[3].begin()
-  for move in maps[3].solution() { traveler.make(move) }
+  for move in maps[3].way() { traveler.make(move) }
   expect traveler.height() == 4
 
   height = each(1..=5)

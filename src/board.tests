@@ -12,7 +12,7 @@ const pond = PaperMap {
   moon: Moon { place: Place { x: 1, y: 1 }, height: 2 },
   max_layers: 2,
   punches: 1,
-  route: "1se",
+  way_keys: "1sd",
 }
 
 fn drawn(traveler: Journey) -> List<Text> {

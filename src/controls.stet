@@ -13,7 +13,7 @@ pub fn plain_key(key: Key, mods: Mods) -> Key? {
 }
 
 pub fn press(edit state: App, key: Key) {
-  if not state.tour.is_empty() { return state.stop_tour() }
+  if not state.way_left.is_empty() { return state.stop_way() }
 
   match key {
     :up | :char('w') => state.play(:walk(:north))
@@ -28,7 +28,7 @@ pub fn press(edit state: App, key: Key) {
     :char('z') | :backspace => state.undo()
     :char('y') => state.redo()
     :char('r') => state.restart()
-    :char('?') => state.start_tour()
+    :char('?') => state.show_way()
     :char('n') => state.next_map()
     :char('b') => state.previous_map()
     :enter if state.is_at_moon() => state.next_map()

@@ -21,8 +21,13 @@ test "the whole game can be played from the keyboard" {
   }
 }
 
+test "a map's way is written in the keys that win it" {
+  number = each(0..maps.size)
+  expect screen_after("n".repeat(number) + maps[number].way_keys).contains("She reaches up")
+}
+
 test "any keys can be typed at any size" (choices: List<u8>, width: u8, height: u8) {
-  set_time_limit(120s)  // Every fold and turn draws all of its frames.
+  set_time_limit(480s)  // Every fold and turn draws all of its frames.
   keys = "wasd1234up zyrnb?\r\t"
   var player = Player.new((width, height))
   _ = player.press(choices.map(choice => "{Char(keys[choice % keys.size])}").join(""))

@@ -38,7 +38,7 @@ test "the flat sheet says which side she is on" {
   var frame = Frame.new((columns, 18))
   draw(edit frame, after([]), maps[stairs].moon, :true_color)
   expect frame.text().contains("front (here)") and not frame.text().contains("back (here)")
-  draw(edit frame, after(maps[stairs].solution()), maps[stairs].moon, :true_color)
+  draw(edit frame, after(maps[stairs].way()), maps[stairs].moon, :true_color)
   expect frame.text().contains("back (here)") and frame.text().contains("Height 4 of 4")
 }
 

@@ -26,8 +26,8 @@ pub data PaperMap {
   moon: Moon,
   max_layers: Size,
   punches: Size = 0,
-  // One way to the moon, with a letter or a crease's number for each move.
-  route: Text,
+  // One way to the moon, as the keys that a player would type.
+  way_keys: Text,
 }
 
 // She is where the map starts her, on the front of flat, whole paper, with all of its punches.
@@ -46,16 +46,16 @@ pub fn PaperMap.begin(self) -> Journey {
   Journey.new(paper, @start, @max_layers, @punches)
 }
 
-pub fn PaperMap.solution(self) -> List<Move> {
-  @route.bytes.map(letter => match letter {
-    'n' => Move.walk(:north)
+pub fn PaperMap.way(self) -> List<Move> {
+  @way_keys.bytes.map(letter => match letter {
+    'w' => Move.walk(:north)
     's' => :walk(:south)
-    'e' => :walk(:east)
-    'w' => :walk(:west)
+    'd' => :walk(:east)
+    'a' => :walk(:west)
     '1'..='9' => :fold(letter - '1')
     'u' => :unfold
     'p' => :punch
-    't' => :go_through
-    else => panic("{@title} has an unknown move in its route")
+    ' ' => :go_through
+    else => panic("{@title} has an unknown move in its way")
   })
 }

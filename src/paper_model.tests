@@ -248,9 +248,9 @@ test "long random journeys agree with piles of real paper" {
   for _ in 0..300 { twins.make(random_move(edit rng)) }
 }
 
-test "each map agrees with piles of real paper, along its route and beyond" {
+test "each map agrees with piles of real paper, along its way and beyond" {
   map = maps[each(0..maps.size)]
   var rng = random.new(each(0..4)), twins = Twins.new(map)
-  for move in map.solution() { twins.make(move) }
+  for move in map.way() { twins.make(move) }
   for _ in 0..200 { twins.make(random_move(edit rng)) }
 }

@@ -2,16 +2,16 @@ import ./atlas { maps }
 import ./geometry { Place }
 import ./paper_map { Moon }
 
-// She makes this many moves of the first map's route, restarts, and takes a step.
+// She makes this many moves of the first map's way, restarts, and takes a step.
 fn played(moves: Size) -> Progress {
   var progress = Progress.new(maps[0])
-  for move in maps[0].solution()[..moves] { progress.make(move, :player) }
+  for move in maps[0].way()[..moves] { progress.make(move, :player) }
   progress.restart()
   progress.make(:walk(:west), :player)
   progress
 }
 
-// The first map, with its moon two steps along the route.
+// The first map, with its moon two steps along the way.
 fn with_nearer_moon() -> PaperMap {
   PaperMap { ..maps[0], moon: Moon { place: Place { x: 1, y: 1 }, height: 1 } }
 }

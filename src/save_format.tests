@@ -3,7 +3,7 @@ import ./app { App }
 
 fn after_first_moon() -> Saved {
   var game = App.new()
-  for move in atlas.maps[0].solution() { game.play(move) }
+  for move in atlas.maps[0].way() { game.play(move) }
   game.next_map()
   game.saved()
 }

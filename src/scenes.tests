@@ -7,14 +7,14 @@ import ./full_color { Rgb, rgb }
 import ./geometry
 import ./paper_model { Twins, open_country, random_move }
 
-// There's a game for each map's route, and the rest are random.
+// There's a game for each map's way, and the rest are random.
 pub const game_count = maps.size + 4
 
 // Each state that a game passes through, with the model's account of it.
 pub fn of_game(number: Size) -> List<Twins> {
   var rng = random.new(number)
   (map, moves) = match maps.get(number) {
-    some(known) => (copy known, known.solution())
+    some(known) => (copy known, known.way())
     none => (open_country(16), List.filled_by(150, _ => random_move(edit rng)))
   }
 

@@ -103,7 +103,7 @@ fn warn_not_saved(edit frame: Frame, column: Int, row: Int) {
 fn draw_notice(edit frame: Frame, state: App) {
   if state.is_peeking {
     frame.put(margin, notice_row, wording.on_other_side, writing(art.moonlight))
-  } else if not state.tour.is_empty() {
+  } else if not state.way_left.is_empty() {
     frame.put(margin, notice_row, wording.showing_way, writing(art.moonlight))
   } else if state.refusal is some(refusal) {
     frame.put(margin, notice_row, wording.explain(refusal), writing(art.warning, is_bold: true))

@@ -1,6 +1,6 @@
 import ./progress
 import ./playing/player {
-  Player, after_keys, along_route, arrow_keys_to_moon, on_map, screen_after, screen_of,
+  Player, after_keys, along_way, arrow_keys_to_moon, on_map, screen_after, screen_of,
 }
 import ./scenes { Marks }
 
@@ -21,10 +21,10 @@ test "the game is in the middle of a larger window" {
 
 test "all of each map fits on the screen, flat or folded, and Tab shows its other surface" {
   number = each(0..maps.size)
-  route = maps[number].solution()
+  way = maps[number].way()
   is_peeking = each(false, true)
   var state = on_map(number)
-  for move in route[..each(0, route.size - 1)] { state.play(move) }
+  for move in way[..each(0, way.size - 1)] { state.play(move) }
   state = after_keys(state, if is_peeking { "\t" } else { "" })
 
   marks = Marks.of(screen_of(state))
@@ -43,7 +43,7 @@ test "all of each map fits on the screen, flat or folded, and Tab shows its othe
 }
 
 test "the screen has the whole panel, for her journey as it is now" {
-  for state in along_route(each(0..maps.size)) {
+  for state in along_way(each(0..maps.size)) {
     var strip = blank((panel.columns, 18))
     panel.draw(edit strip, state.traveler(), state.map().moon, :true_color)
     (expected, marks) = (Marks.of(strip), Marks.of(screen_of(state)))
@@ -73,7 +73,7 @@ test "the title and the row of moons follow the maps, in whatever order they're 
 }
 
 test "the score's row of the board is free on every map" {
-  for state in along_route(each(0..maps.size)) {
+  for state in along_way(each(0..maps.size)) {
     var area = Frame.new((52, 18))
     board.draw(edit area, state.traveler(), state.surface_shown(), state.map().moon, :true_color)
     expect area.runs()[score_row - 1].is_empty()

@@ -6,7 +6,7 @@ import ./controls
 import ./motion
 import ./screen_layout { has_room }
 
-const tour_pace = 250ms
+const way_pace = 250ms
 
 // This runs again after every key or timer, so it changes the state only inside a handler.
 // It's told the window's size, since `ui.with_size` still gives the old one to a timer that falls
@@ -17,7 +17,7 @@ pub fn show(edit state: App, window: (Int, Int), palette: ColorSupport, has_save
   ui.intercept_keys(event => {
     :key(typed, mods) = event else return false
     key = controls.plain_key(typed, mods) else {
-      if has_room(window) { state.stop_tour() }
+      if has_room(window) { state.stop_way() }
       return false  // Ctrl-C and Ctrl-Z go on to quit and suspend.
     }
 
@@ -32,7 +32,7 @@ pub fn show(edit state: App, window: (Int, Int), palette: ColorSupport, has_save
 fn run_timers(edit state: App) {
   if not state.frames.is_empty() {
     if ui.every("motion", motion.frame_time) { state.next_frame() }
-  } else if not state.tour.is_empty() {
-    if ui.every("tour", tour_pace) { state.continue_tour() }
+  } else if not state.way_left.is_empty() {
+    if ui.every("way", way_pace) { state.continue_way() }
   }
 }

@@ -1,5 +1,5 @@
 import ./controls { press }
-import ./playing/player { along_route, screen_after }
+import ./playing/player { along_way, screen_after }
 
 test "each map's hint is shown in full" {
   number = each(0..maps.size)
@@ -41,7 +41,7 @@ test "she isn't told to stand farther from a crease when she is as far as the pa
 
 // A refusal's first sentence says what's in the way, and any other is advice.
 test "the only advice in a refusal is a key, and that key works" {
-  for state in along_route(each(0..maps.size)) {
+  for state in along_way(each(0..maps.size)) {
     for key in "wasd1234up ".chars {
       var trial = copy state
       press(edit trial, :char(key))

@@ -3,7 +3,7 @@ import ../app { App }
 import ../art
 import ../atlas { maps }
 import ../motion
-import ./player { Player, after_keys, along_route, screen_after, screen_of }
+import ./player { Player, after_keys, along_way, screen_after, screen_of }
 
 test "Tab shows the other side, and a move then only turns it back" {
   var player = Player.new()
@@ -32,7 +32,7 @@ test "Tab says that it shows the other side, at the moon too" {
 
 test "she is out of sight exactly when the screen says that this is the other side" {
   keys = each("", "\t", "\t\t", "\tw", "\tz", "\ty", "z\ty", "\tr", "\t?", "\tn")
-  for state in along_route(each(0..maps.size)) {
+  for state in along_way(each(0..maps.size)) {
     screen = screen_of(after_keys(state, keys)).text()
     expect screen.contains(art.traveler[1]) != screen.contains("This is the other side")
   }

@@ -53,7 +53,7 @@ pub fn Player.wait(edit self, time: Duration) -> Text {
 // Asks for the way, and waits until she is at the moon.
 pub fn Player.watch(edit self) -> Text {
   _ = @press("?")
-  while not @state.tour.is_empty() { _ = @wait(250ms) }
+  while not @state.way_left.is_empty() { _ = @wait(250ms) }
   expect @state.is_at_moon()
   @render().text()
 }
@@ -85,7 +85,7 @@ pub fn is_quit(key: Key, mods: Mods) -> Bool {
 
 // What to type to win a map, walking by the arrows.
 pub fn arrow_keys_to_moon(number: Size) -> Text {
-  keys = maps[number].solution().map(move => match move {
+  keys = maps[number].way().map(move => match move {
     :walk(:north) => "\x1b[A"
     :walk(:south) => "\x1b[B"
     :walk(:east) => "\x1b[C"
@@ -121,10 +121,10 @@ pub fn after_keys(take state: App, keys: Str) -> App {
   at_rest(state)
 }
 
-// Each state of a sitting along a map's route, from the start to the moon, with the paper at rest.
-pub fn along_route(number: Size) -> List<App> {
+// Each state of a sitting along a map's way, from the start to the moon, with the paper at rest.
+pub fn along_way(number: Size) -> List<App> {
   var state = on_map(number), states: List<App> = [state]
-  for move in maps[number].solution() {
+  for move in maps[number].way() {
     state.play(move)
     state = at_rest(state)
     states.push(state)

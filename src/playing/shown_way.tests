@@ -1,9 +1,9 @@
 // Watching the way to the moon, which earns nothing.
 import ../journey
 import ../motion
-import ./player { Player, along_route, screen_after, shown_line }
+import ./player { Player, along_way, screen_after, shown_line }
 
-test "the tour makes one move at a time, and says how to stop it" {
+test "the way is shown a move at a time, and the screen says how to stop it" {
   var player = Player.new()
   _ = player.press("?")
   var seen: List<journey.Journey> = [player.state.traveler()]
@@ -14,10 +14,10 @@ test "the tour makes one move at a time, and says how to stop it" {
   }
 
   seen.dedup()
-  expect seen == along_route(0).map(state => copy state.traveler())
+  expect seen == along_way(0).map(state => copy state.traveler())
 }
 
-test "a key stops the tour, and undo returns to the player's own attempt" {
+test "a key stops the way, and undo returns to the player's own attempt" {
   var player = Player.new()
   attempt = player.press("1w")
   _ = player.press("?x")
@@ -27,7 +27,7 @@ test "a key stops the tour, and undo returns to the player's own attempt" {
 
 test "y only stops a way that's being shown" { expect screen_after("?y") == screen_after("") }
 
-test "undo goes back through the tour a move at a time" {
+test "undo goes back through a shown way a move at a time" {
   var player = Player.new()
   _ = player.press("?")
   _ = player.wait(10s)

@@ -72,10 +72,10 @@ test "a redone punch makes its hole again" {
   expect player.wait(1s) == before and score(player.press("aa")) == "Moves 13 Best 13"
 }
 
-test "each move of each map's route is redone with the motion that it first had" {
+test "each move of each map's way is redone with the motion that it first had" {
   number = each(0..maps.size)
   var state = on_map(number)
-  for move in maps[number].solution() {
+  for move in maps[number].way() {
     state.play(move)
     first = copy state
     state.undo()

@@ -51,7 +51,7 @@ test "a move that was shown is still shown in the next sitting" {
   })
 }
 
-test "undo goes back through the last sitting's tour, to the player's own attempt" {
+test "undo goes back through the way shown in the last sitting, to the player's own attempt" {
   on_machine(() => {
     var game = Sitting.new()
     _ = game.press("wwdd1dd")
