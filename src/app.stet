@@ -2,8 +2,8 @@
 import ./atlas { maps }
 import ./geometry { Surface }
 import ./journey { Journey, Move, Refusal }
-import ./paper_map { PaperMap, is_start_of }
 import ./motion
+import ./paper_map { PaperMap, is_start_of }
 import ./picture { Picture }
 import ./progress { Cause, Change, Mover, Progress, Undone }
 import ./rules

@@ -1,6 +1,6 @@
 // The game's maps, in the order that they're played. src/sheet.stet says how to read a drawing.
 import ./geometry { Line, Place }
-import ./paper_map { PaperMap, Moon }
+import ./paper_map { Moon, PaperMap }
 
 fn down(at: Int) -> Line { Line { axis: :x, at } }
 

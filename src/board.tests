@@ -1,5 +1,5 @@
-import ./paper_map { PaperMap }
 import ./motion
+import ./paper_map { PaperMap }
 import ./paper_model { Model }
 import ./scenes { Mark, Marks }
 

@@ -2,7 +2,7 @@
 part progress_record, progress_rules
 
 import ./journey { Journey, Move }
-import ./paper_map { PaperMap, Moon, is_start_of }
+import ./paper_map { Moon, PaperMap, is_start_of }
 
 // `tour` marks a move of the way being shown. The save depends on that name, so it stays.
 pub type Mover = player | tour

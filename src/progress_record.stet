@@ -1,7 +1,7 @@
 // What's saved of a map, and how its history is made again from that.
 part of progress
 
-// What's saved of a map. It has moves and not positions, since the map may be redrawn.
+// This has moves and not positions, since the map may be redrawn.
 // The last of `undone` is the next to be redone.
 pub data Record { causes: List<Cause>, best: Size?, undone: List<Cause> = [] }
 

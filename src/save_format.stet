@@ -4,9 +4,8 @@ import crc
 import ./atlas
 import ./progress { Record }
 
-// The bytes depend on the name of every field and case in a save, down to a Direction. So these two
-// keep their old names: `level_number` is the App's `map_number`, and `maps` records its
-// `progress`.
+// A save's bytes depend on the name of every field and case in it. So these two keep their old
+// names: `level_number` is the App's `map_number`, and `maps` records its `progress`.
 pub data Saved { level_number: Size, maps: List<Record> }
   where maps.size == atlas.maps.size and level_number < maps.size
 
