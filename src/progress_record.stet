@@ -50,6 +50,8 @@ pub fn Progress.restore(map: PaperMap, record: Record) -> Progress {
   var progress = copy afresh
   for at, cause in record.causes {
     invariant progress.map == afresh.map and is_no_worse(progress.best, record.best)
+
+    // Every kept move and restart up to here has been made.
     invariant has_causes(progress.earlier, record.causes[..at]) and progress.later.is_empty()
 
     // If this is the record of a history on this map, that history is made again up to here.
